@@ -1,0 +1,76 @@
+// Where every bite of the whale is. The model only ever moves whole bites, and a bite is a tenth of
+// a percent, so the figures on the page are exact and need no rounding to add up.
+import ./teams { Food, Team }
+
+pub const whole_whale = 1000
+
+pub type Bites = Int where 0 <= it <= whole_whale
+
+// A bite that leaves the carcass is eaten, falls into the mud as a scrap, or drifts away.
+pub type Fate = eaten(Team) | dropped | drifted
+
+pub type Ledger { foods: [Bites; 4], scores: [Bites; 4], pub readonly drifted: Bites }
+  // What's eaten, what has drifted away and what remains add up to one whale.
+  claim total(@scores) + @drifted + total(@foods) == whole_whale
+
+fn total(amounts: [Bites; 4]) -> Int { amounts[0] + amounts[1] + amounts[2] + amounts[3] }
+
+// An untouched whale, in which all that isn't bone or oil is flesh.
+pub fn Ledger.new(bone: Bites, oil: Bites) -> Ledger {
+  require bone + oil <= whole_whale
+  claim result.remaining() == whole_whale
+  claim result.left(:bone) == bone and result.left(:oil) == oil and result.left(:scraps) == 0
+
+  Ledger { foods: [whole_whale - bone - oil, 0, bone, oil], scores: [0; 4], drifted: 0 }
+}
+
+pub fn Ledger.left(self, food: Food) -> Bites { @foods[Int(food)] }
+pub fn Ledger.score(self, team: Team) -> Bites { @scores[Int(team)] }
+
+pub fn Ledger.remaining(self) -> Bites {
+  claim result == @left(:flesh) + @left(:scraps) + @left(:bone) + @left(:oil)
+
+  total(@foods)
+}
+
+pub fn Ledger.eaten(self) -> Bites {
+  claim result == @score(:hagfish) + @score(:bristles) + @score(:borers) + @score(:mats)
+  claim result + @drifted + @remaining() == whole_whale
+
+  total(@scores)
+}
+
+// Whether this could come after `earlier`: nobody gives back a bite, and nothing drifts home.
+pub spec fn Ledger.follows(self, earlier: Ledger) -> Bool {
+  @drifted >= earlier.drifted and every team: Team { @score(team) >= earlier.score(team) }
+}
+
+// Moves `wanted` bites of a food, or all that's left of it if that's less.
+pub fn Ledger.move(edit self, food: Food, fate: Fate, wanted: Bites) {
+  spec served = min(wanted, old @left(food))
+  claim every team: Team {
+    @score(team) == (old self).score(team) + (if fate == :eaten(team) { served } else { 0 })
+  }
+
+  claim @drifted == old @drifted + (if fate == :drifted { served } else { 0 })
+
+  moved = min(wanted, @left(food))
+  @foods[Int(food)] -= moved
+  match fate {
+    :eaten(team) => @scores[Int(team)] += moved
+    :dropped => @foods[Int(Food.scraps)] += moved
+    :drifted => @drifted += moved
+  }
+}
+
+// The teams that have eaten the most. There are several in a tie, and none before the first bite.
+pub fn Ledger.leaders(self) -> List<Team> {
+  claim every team: Team {
+    result.has(team) == (@score(team) > 0 and every rival: Team { @score(team) >= @score(rival) })
+  }
+
+  Team.all.filter(team => @score(team) > 0 and Team.all.all(rival => @score(rival) <= @score(team)))
+}
+
+// Writes some bites as a share of the whale, such as "20.5%".
+pub fn percent(bites: Bites) -> Text { "{bites / 10}.{bites % 10}%" }
