@@ -1,0 +1,49 @@
+const thirty_years = 288
+
+// Whales from all over the sliders, including every corner.
+fn survey() -> List<Whale> {
+  var whales = List<Whale>()
+  for tonnes in 10..=150 by 28 {
+    for oiliness in 10..=80 by 14 {
+      for oxygen in 5..=100 by 19 { whales.push(Whale { tonnes, oiliness, oxygen }) }
+    }
+  }
+
+  whales
+}
+
+test "every team wins alone, at most one slider away from the first whale" {
+  expect Meal(Whale {}).winners() == [:borers]
+  expect Meal(Whale { tonnes: 15 }).winners() == [:hagfish]
+  expect Meal(Whale { oiliness: 70 }).winners() == [:bristles]
+  expect Meal(Whale { oxygen: 15 }).winners() == [:mats]
+}
+
+test "every team wins at least a tenth of the survey, so no win is a needle in a haystack" {
+  results = survey().map(whale => Meal(whale).winners())
+  for team in Team.all {
+    expect results.count(winners => winners == [team]) * 10 >= results.size
+  }
+}
+
+test "in thin oxygen the borers falter, and the mats enjoy the skeleton for decades" {
+  rich = Meal(Whale {}).at(thirty_years)
+  thin = Meal(Whale { oxygen: 15 }).at(thirty_years)
+  expect thin.ledger.score(:borers) * 10 < rich.ledger.score(:borers)
+  expect rich.ledger.left(:bone) < 5 and thin.ledger.left(:bone) > 180
+  expect rich.pace(:mats) == 0.0 and thin.pace(:mats) > 3.0
+  expect thin.ledger.score(:mats) > 2 * rich.ledger.score(:mats)
+}
+
+test "a bigger whale is too much for the hagfish, which leaves more for the bristle worms" {
+  small = Meal(Whale { tonnes: 15 }).at(full_time).ledger
+  big = Meal(Whale { tonnes: 140 }).at(full_time).ledger
+  expect big.score(:hagfish) < small.score(:hagfish)
+  expect big.score(:bristles) > small.score(:bristles)
+}
+
+test "every crowd is between empty and full" (whale: Whale) {
+  for instant in Meal(whale).instants {
+    expect Team.all.all(team => 0.0 <= instant.crowd(team) <= 1.0)
+  }
+}
