@@ -1,0 +1,15 @@
+// How each team can win.
+import ./meal { Meal }
+import ./teams { Team }
+import ./whale { Whale }
+
+pub table winning_whale(team: Team) -> Whale {
+  :hagfish  => Whale { tonnes: 15, oiliness: 60, oxygen: 70 }
+  :bristles => Whale { tonnes: 130, oiliness: 70, oxygen: 75 }
+  :borers   => Whale { tonnes: 80, oiliness: 20, oxygen: 100 }
+  :mats     => Whale { tonnes: 80, oiliness: 65, oxygen: 15 }
+}
+
+// Every team can win alone somewhere on the sliders. The compiler plays these four meals itself.
+const every_team_can_win = Team.all.all(team => Meal(winning_whale(team)).winners() == [team])
+claim every_team_can_win
