@@ -22,3 +22,33 @@ test "oil takes the place of bone, and the rest is flesh" {
   fresh = Whale { tonnes: 100, oiliness: 20 }.untouched()
   expect (fresh.left(:flesh), fresh.left(:bone), fresh.left(:oil)) == (530, 376, 94)
 }
+
+pub table Slider | label: Str            | low: Int | high: Int | unit: Str | low_word: Str | high_word: Str {
+  size           | "Whale size"          | 10       | 150       | " tonnes" | "Minke"       | "Blue whale"
+  oil            | "Oil in the bones"    | 10       | 80        | "%"       | "Chalky"      | "Dripping"
+  oxygen         | "Oxygen in the water" | 5        | 100       | "%"       | "Stifling"    | "Bracing"
+}
+
+pub fn Whale.setting(self, slider: Slider) -> Int {
+  // Every whale can be reached with the sliders.
+  claim slider.low <= result <= slider.high
+
+  match slider {
+    :size => @tonnes
+    :oil => @oiliness
+    :oxygen => @oxygen
+  }
+}
+
+pub fn Whale.adjusted(self, slider: Slider, setting: Int) -> Whale {
+  require slider.low <= setting <= slider.high
+  claim every other: Slider {
+    result.setting(other) == (if other == slider { setting } else { @setting(other) })
+  }
+
+  match slider {
+    :size => Whale { ..self, tonnes: setting }
+    :oil => Whale { ..self, oiliness: setting }
+    :oxygen => Whale { ..self, oxygen: setting }
+  }
+}

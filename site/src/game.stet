@@ -1,0 +1,38 @@
+// The page's state, and every way in which it can change.
+import ./clock { Tick, full_time }
+import ./meal { Meal }
+import ./whale { Slider, Whale }
+
+const tick_length = 80ms
+
+pub var whale = Whale {}
+var tick: Tick = 0
+pub var is_playing = false
+
+pub live dinner = Meal(@whale)
+
+// The one instant that's on show. The tick is private, so no picture can keep a time of its own.
+pub live now = @dinner.at(@tick)
+
+pub fn adjust(slider: Slider, setting: Int) { @whale = @whale.adjusted(slider, setting) }
+
+pub fn scrub(to: Tick) {
+  @is_playing = false
+  @tick = to
+}
+
+pub fn play_or_pause() {
+  if @tick == full_time { @tick = 0 }
+  @is_playing = not @is_playing
+}
+
+task run_clock {
+  run while @is_playing
+
+  while @tick < full_time {
+    await sleep(tick_length)
+    @tick += 1
+  }
+
+  @is_playing = false
+}

@@ -1,0 +1,28 @@
+import test_tabs { BrowserTab, css }
+
+pub const time_slider = "Time since the whale landed"
+
+// The places on the timeline that the tests visit.
+pub table When | tick: Int {
+  touchdown    | 0
+  year_1       | 52
+  year_3       | 117
+  year_10      | 208
+  year_30      | 288
+  year_50      | 368
+}
+
+pub fn drag_to(tab: BrowserTab, when: When) { tab.type(time_slider, "{when.tick}") }
+
+// The text of the one element that matches.
+pub fn text_of(tab: BrowserTab, selector: Str) -> Text {
+  [text] = tab.texts(css(selector)) else panic("expected one match for {selector}")
+  text
+}
+
+// Reads percentages such as "20.5%" back as tenths.
+pub fn tenths(tab: BrowserTab, selector: Str) -> List<Int> {
+  tab.texts(css(selector)).map(text => {
+    text.replace(".", "").replace("%", "").to_int() else panic("{text} isn't a percentage")
+  })
+}

@@ -1,0 +1,44 @@
+.slider { display: grid; grid-template-columns: 1fr auto; --thumb: 22px; line-height: 1.25 }
+.slider-size { --from: #bfe3f5; --to: #1f6fe0 }
+.slider-oil { --from: #e9dfc9; --to: #ef8f00 }
+.slider-oxygen { --from: #4a2f63; --to: #35c9ee }
+
+.name { font-weight: 600 }
+.reading, .high { text-align: right; font-variant-numeric: tabular-nums }
+small { color: var(--faded-ink); font-size: 0.75rem }
+
+.track { grid-column: 1 / -1; position: relative; display: flex }
+
+input {
+  appearance: none;
+  width: 100%;
+  height: 28px;
+  min-height: 0;
+  margin: 0;
+  background: none;
+  cursor: pointer;
+  --rail: linear-gradient(90deg, var(--from), var(--to));
+}
+
+/* A browser drops a whole rule that names another browser's part, so these can't be joined. */
+input::-webkit-slider-runnable-track { height: 10px; border-radius: 5px; background: var(--rail) }
+input::-moz-range-track { height: 10px; border-radius: 5px; background: var(--rail) }
+
+input::-webkit-slider-thumb {
+  appearance: none;
+  width: var(--thumb);
+  height: var(--thumb);
+  margin-top: -6px;
+  border: 3px solid var(--cream);
+  border-radius: 50%;
+  background: var(--ink);
+}
+
+input::-moz-range-thumb {
+  box-sizing: border-box;
+  width: var(--thumb);
+  height: var(--thumb);
+  border: 3px solid var(--cream);
+  border-radius: 50%;
+  background: var(--ink);
+}

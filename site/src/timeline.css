@@ -1,0 +1,64 @@
+.timeline {
+  grid-area: timeline;
+  display: grid;
+  grid-template-columns: auto 1fr auto;
+  align-items: center;
+  gap: 0 14px;
+  padding: 10px 14px 6px;
+  --thumb: 20px;
+}
+
+.play {
+  width: 7rem;
+  border: 0;
+  border-radius: 2rem;
+  background: var(--cream);
+  color: var(--ink);
+  font-weight: 700;
+}
+.play:hover { background: white }
+
+.clock { font: italic 700 1.45rem/1 var(--serif); white-space: nowrap }
+
+.sum { color: var(--mist); font-variant-numeric: tabular-nums }
+.sum span, .sum b { white-space: nowrap }
+.sum b { color: var(--cream) }
+.sum i { display: inline-block; width: 0.7em; height: 0.7em; margin: 0 0.3em 0 0.15em; background: var(--color) }
+
+.drifted { --color: #56688c }
+.remains { --color: var(--blue) }
+.eaten { --color: conic-gradient(var(--hagfish) 25%, var(--bristles) 0 50%, var(--borers) 0 75%, var(--mats) 0) }
+polygon, rect { fill: var(--color) }
+
+.track { grid-column: 1 / -1; position: relative; height: 62px; margin-top: 8px }
+.bands { position: absolute; inset: 4px calc(var(--thumb) / 2); overflow: hidden; border-radius: 6px }
+.bands svg { display: block; width: 100%; height: 100% }
+
+.future {
+  position: absolute;
+  inset: 0;
+  display: flex;
+  align-items: center;
+  background: rgb(6 17 42 / 0.74);
+}
+.future span { padding-left: 24px; font-size: 1.05rem; font-weight: 700 }
+
+input {
+  appearance: none;
+  position: absolute;
+  inset: 0;
+  width: 100%;
+  height: 100%;
+  margin: 0;
+  background: none;
+  cursor: ew-resize;
+  touch-action: pan-y;
+  --grip: repeating-linear-gradient(90deg, var(--ink) 0 2px, transparent 0 5px) center / 7px 35% no-repeat var(--cream);
+}
+input::-webkit-slider-container { height: 100% }
+input::-webkit-slider-runnable-track { height: 100%; background: none }
+input::-webkit-slider-thumb { appearance: none; width: var(--thumb); height: 100%; margin: 0; border: 2px solid var(--ink); border-radius: 10px; background: var(--grip) }
+input::-moz-range-thumb { box-sizing: border-box; width: var(--thumb); height: 100%; border: 2px solid var(--ink); border-radius: 10px; background: var(--grip) }
+
+.marks { grid-column: 1 / -1; position: relative; height: 1.1rem; margin: 0 calc(var(--thumb) / 2) }
+.marks span { position: absolute; translate: -50%; color: var(--mist); font-size: 0.75rem; white-space: nowrap }

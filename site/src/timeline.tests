@@ -1,0 +1,51 @@
+import test_tabs { css, open_tab, wait }
+import ./helpers { When, drag_to, tenths, text_of, time_slider }
+
+with test_tabs
+
+test "the figures on show add up to one whale" {
+  tab = open_tab("/")
+  expect text_of(tab, ".sum") == "0.0% eaten + 0.0% drifted + 100.0% left = 1 whale"
+  for oxygen in ["5", "47", "100"] {
+    tab.type("Oxygen in the water", oxygen)
+    for when in When.all {
+      drag_to(tab, when)
+      expect tenths(tab, ".sum span b").sum() == 1000
+    }
+  }
+}
+
+test "the marks name the years that the clock shows there" {
+  tab = open_tab("/")
+  expect tab.texts(css(".marks span")) == ["0", "1 year", "2", "5", "10", "20", "30", "40", "50"]
+  expect marks.all(mark => clock.weeks_at(mark) % 52 == 0)
+  drag_to(tab, :year_30)
+  expect text_of(tab, ".clock") == "30 years"
+}
+
+test "the meal plays, pauses, stops at fifty years and replays" {
+  tab = open_tab("/")
+  tab.click("Play")
+  wait(840ms)
+  tab.click("Pause")
+  wait(5s)
+  expect text_of(tab, ".clock") == "10 weeks"
+  tab.type(time_slider, "360")
+  tab.click("Play")
+  wait(5s)
+  expect text_of(tab, ".clock") == "50 years"
+  tab.click("Replay")
+  wait(200ms)
+  expect text_of(tab, ".clock") == "2 weeks"
+}
+
+test "grabbing the timeline stops the clock, but moving a slider doesn't" {
+  tab = open_tab("/")
+  tab.click("Play")
+  tab.type("Whale size", "120")
+  expect tab.is_visible("Pause")
+  expect tab.texts(css(".reading")) == ["120 tonnes", "50%", "90%"]
+  drag_to(tab, :year_50)
+  wait(1s)
+  expect tab.is_visible("Replay") and text_of(tab, ".clock") == "50 years"
+}
