@@ -38,3 +38,7 @@ h2 { font-size: 0.75rem; font-weight: 700; letter-spacing: 0.12em; text-transfor
 .team-bristles { --color: var(--bristles) }
 .team-borers { --color: var(--borers) }
 .team-mats { --color: var(--mats) }
+
+/* Each of the three pictures is headed by its name and the time that it shows. */
+.caption { position: relative; display: flex; justify-content: space-between; align-items: baseline; padding: 10px 14px 0 }
+.when { color: #d3e0f7; font-size: 0.8rem; font-variant-numeric: tabular-nums }

@@ -1,4 +1,10 @@
-main { display: grid; grid-template-columns: 19rem minmax(0, 1fr); min-height: 100dvh }
+main {
+  display: grid;
+  grid-template-columns: 20rem minmax(0, 1fr);
+  min-height: 100dvh;
+  background: var(--abyss);
+  color: var(--cream);
+}
 
 /* The controls are printed on the diner's menu card, which has a scalloped edge. */
 .menu {

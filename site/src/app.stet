@@ -1,4 +1,6 @@
 import ./game
+import ./picker { Picker }
+import ./race { Race }
 import ./sliders { Sliders }
 import ./timeline { Timeline }
 
@@ -10,7 +12,11 @@ view Page() {
         <p>"One whale, four teams, fifty years. Whoever eats the most wins."</p>
       </header>
       <section>
-        <h2>"Rig the whale"</h2>
+        <h2>"1 · Back a team"</h2>
+        <Picker/>
+      </section>
+      <section>
+        <h2>"2 · Rig the whale"</h2>
         <Sliders/>
       </section>
       <p class="disclaimer">
@@ -19,6 +25,7 @@ view Page() {
       </p>
     </div>
     <div class="stage">
+      <Race now={game.now} backed={game.backed}/>
       <Timeline dinner={game.dinner} now={game.now}/>
     </div>
   </main>

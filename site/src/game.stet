@@ -1,10 +1,12 @@
 // The page's state, and every way in which it can change.
 import ./clock { Tick, full_time }
 import ./meal { Meal }
+import ./teams { Team }
 import ./whale { Slider, Whale }
 
 const tick_length = 80ms
 
+pub var backed = Team.mats
 pub var whale = Whale {}
 var tick: Tick = 0
 pub var is_playing = false
@@ -13,6 +15,8 @@ pub live dinner = Meal(@whale)
 
 // The one instant that's on show. The tick is private, so no picture can keep a time of its own.
 pub live now = @dinner.at(@tick)
+
+pub fn back(team: Team) { @backed = team }
 
 pub fn adjust(slider: Slider, setting: Int) { @whale = @whale.adjusted(slider, setting) }
 

@@ -16,6 +16,7 @@ input {
   min-height: 0;
   margin: 0;
   background: none;
+  outline: none;
   cursor: pointer;
   --rail: linear-gradient(90deg, var(--from), var(--to));
 }
@@ -29,6 +30,7 @@ input::-webkit-slider-thumb {
   width: var(--thumb);
   height: var(--thumb);
   margin-top: -6px;
+  box-shadow: none;
   border: 3px solid var(--cream);
   border-radius: 50%;
   background: var(--ink);
@@ -36,6 +38,7 @@ input::-webkit-slider-thumb {
 
 input::-moz-range-thumb {
   box-sizing: border-box;
+  box-shadow: none;
   width: var(--thumb);
   height: var(--thumb);
   border: 3px solid var(--cream);

@@ -51,14 +51,32 @@ input {
   height: 100%;
   margin: 0;
   background: none;
+  outline: none;
   cursor: ew-resize;
   touch-action: pan-y;
   --grip: repeating-linear-gradient(90deg, var(--ink) 0 2px, transparent 0 5px) center / 7px 35% no-repeat var(--cream);
 }
 input::-webkit-slider-container { height: 100% }
 input::-webkit-slider-runnable-track { height: 100%; background: none }
-input::-webkit-slider-thumb { appearance: none; width: var(--thumb); height: 100%; margin: 0; border: 2px solid var(--ink); border-radius: 10px; background: var(--grip) }
-input::-moz-range-thumb { box-sizing: border-box; width: var(--thumb); height: 100%; border: 2px solid var(--ink); border-radius: 10px; background: var(--grip) }
+input::-webkit-slider-thumb {
+  appearance: none;
+  width: var(--thumb);
+  height: 100%;
+  margin: 0;
+  border: 2px solid var(--ink);
+  border-radius: 10px;
+  background: var(--grip);
+  box-shadow: none;
+}
+input::-moz-range-thumb {
+  box-sizing: border-box;
+  width: var(--thumb);
+  height: 100%;
+  border: 2px solid var(--ink);
+  border-radius: 10px;
+  background: var(--grip);
+  box-shadow: none;
+}
 
 .marks { grid-column: 1 / -1; position: relative; height: 1.1rem; margin: 0 calc(var(--thumb) / 2) }
 .marks span { position: absolute; translate: -50%; color: var(--mist); font-size: 0.75rem; white-space: nowrap }

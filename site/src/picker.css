@@ -1,0 +1,26 @@
+.picker { display: grid; grid-template-columns: 1fr 1fr; gap: 6px }
+
+.choice {
+  position: relative;
+  display: flex;
+  flex-direction: column;
+  align-items: center;
+  gap: 0;
+  padding: 7px 0 5px;
+  border: 2px solid transparent;
+  border-radius: 12px;
+  background: #f1e3c6;
+  color: var(--ink);
+  font-size: 0.82rem;
+  line-height: 1.2;
+  text-align: center;
+}
+.choice:hover, .chosen { border-color: var(--ink) }
+.chosen { background: var(--color) }
+small { color: inherit; font-size: 0.75rem }
+
+/* The radio button is see-through and covers its card, so the focus ring goes round the card. */
+input { appearance: none; position: absolute; inset: 0; width: 100%; height: 100%; margin: 0; border: 0; border-radius: 10px; background: none; box-shadow: none; cursor: pointer }
+input::before, input::after { content: none }
+
+.portrait { width: 92px; height: 46px; margin-bottom: 4px; padding: 5px 18px 0; border-radius: 46px 46px 0 0; background: var(--ink) }

@@ -1,0 +1,28 @@
+.race { grid-area: race; display: flex; flex-direction: column }
+
+.lanes { flex: 1; display: grid; grid-template-columns: repeat(4, minmax(0, 1fr)); padding: 0 10px }
+.lane { display: flex; flex-direction: column; align-items: center; margin: 0 }
+
+/* The margin leaves room for the rider of the tallest stack. */
+.column { position: relative; flex: 1; width: 100%; margin-top: 74px; box-shadow: 0 3px var(--cream) }
+.column > svg { position: absolute; inset: 0; width: min(94%, 7rem); height: 100%; margin: auto; overflow: visible }
+
+.bowl { fill: var(--color) }
+.rim { fill: var(--cream) }
+
+.rider { position: absolute; left: 50%; translate: -50%; width: 56px; text-align: center }
+.score { position: relative; display: block; font-size: 1.05rem; line-height: 1.1; font-variant-numeric: tabular-nums }
+
+/* The leader wears a crown. */
+.leading::before {
+  content: "";
+  position: absolute;
+  inset: -13px calc(50% - 10px) 100%;
+  background: var(--color);
+  clip-path: polygon(0 10%, 28% 50%, 50% 0, 72% 50%, 100% 10%, 88% 90%, 12% 90%);
+}
+
+.name { margin-top: 8px; padding: 0 8px; border-radius: 1rem; color: var(--color) }
+.backed .name { background: var(--color); color: var(--ink) }
+
+.key { padding: 4px 10px 8px; color: var(--mist); font-size: 0.75rem; line-height: 1.3; text-align: center }
