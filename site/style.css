@@ -29,7 +29,7 @@ body { background: var(--abyss); color: var(--cream); --focus: var(--sky) }
 h1, h2, p, ol, ul { margin: 0; padding: 0 }
 ol, ul { list-style: none }
 h2 { font-size: 0.75rem; font-weight: 700; letter-spacing: 0.12em; text-transform: uppercase }
-:focus-visible { outline: 2px solid var(--focus); outline-offset: 2px }
+:focus-visible:not([type="range"]) { outline: 2px solid var(--focus); outline-offset: 2px }
 
 .panel { position: relative; overflow: hidden; border-radius: 14px; background: var(--deep) }
 

@@ -1,3 +1,4 @@
+import ./carcass { Carcass }
 import ./game
 import ./picker { Picker }
 import ./race { Race }
@@ -25,6 +26,7 @@ view Page() {
       </p>
     </div>
     <div class="stage">
+      <Carcass now={game.now}/>
       <Race now={game.now} backed={game.backed}/>
       <Timeline dinner={game.dinner} now={game.now}/>
     </div>
