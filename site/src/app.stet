@@ -1,6 +1,7 @@
 import ./carcass { Carcass }
 import ./game
 import ./picker { Picker }
+import ./queue { Queue }
 import ./race { Race }
 import ./sliders { Sliders }
 import ./timeline { Timeline }
@@ -27,6 +28,7 @@ view Page() {
     </div>
     <div class="stage">
       <Carcass now={game.now}/>
+      <Queue now={game.now} backed={game.backed}/>
       <Race now={game.now} backed={game.backed}/>
       <Timeline dinner={game.dinner} now={game.now}/>
     </div>

@@ -12,7 +12,6 @@ svg { width: 100%; height: 100%; overflow: visible }
 
 .hills { fill: rgb(6 17 42 / 0.35) }
 .mud { fill: #242b55 }
-.beam { fill: rgb(190 230 255 / 0.07) }
 .sold-out path { fill: var(--cream) }
 .sold-out text { fill: var(--ink); font: italic 700 26px var(--serif); text-anchor: middle }
 .speck { fill: #8496ba }

@@ -7,6 +7,7 @@ import ./meal { Instant }
 import ./scatter { between, spread, spread_across }
 import ./skeleton { Skeleton }
 import ./teams { Food, Team }
+import ./turns
 
 pub view Carcass(now: Instant) {
   // The smallest whale is drawn a little large, so that its diners can still be seen.
@@ -23,7 +24,7 @@ pub view Carcass(now: Instant) {
             <Flesh share={share_left(now, :flesh)} oiliness={F64(now.whale.oiliness) / 100.0}/>
           </g>
           <Scraps bites={now.ledger.left(:scraps)}/>
-          for team in Team.all.reversed() { <Crowd team={team} crowd={now.crowd(team)}/> }
+          for team in Team.all.reversed() { <Crowd team={team} count={headcount(now, team)}/> }
         </g>
         if now.ledger.remaining() == 0 { <SoldOut/> }
       </svg>
@@ -73,7 +74,11 @@ view Sea(oxygen: Int, drifted: Int) {
 // The camera crew, whose lamp is the only reason that there's anything to see.
 view Submarine() {
   <g transform="translate(-235 -205)">
-    <path class="beam" d="M24 4L700 40V275H10Z"/>
+    <linearGradient id="beam" x2="1" y2="0.7">
+      <stop stop-color="#cfeeff" stop-opacity="0.3"/>
+      <stop offset="0.7" stop-color="#cfeeff" stop-opacity="0"/>
+    </linearGradient>
+    <path d="M20 4L560 60V275H130Z" fill="url(#beam)"/>
     <g class="submarine">
       <path d="M-18 0l-16-11v22Z M-7-11v-9h12v9Z" fill="var(--oil)"/>
       <path d="M-10-13h20a13 13 0 0 1 0 26h-20a13 13 0 0 1 0-26Z" fill="var(--cream)"/>
@@ -112,10 +117,20 @@ table seating(team: Team) -> Seating {
   :mats     => Seating { seats: 16.0, size: 0.7, across: (20.0, 430.0), down: (172.0, 186.0) }
 }
 
-view Crowd(team: Team, crowd: F64) {
+// A team is at the carcass whenever the queue says that it's eating, and never before or after.
+fn headcount(now: Instant, team: Team) -> Int {
+  seated = (now.crowd(team) * seating(team).seats).round().to_int_clamped()
+  match turns.mood(now, team) {
+    :waiting | :finished => 0
+    :eating => max(1, seated)
+    :gasping => seated
+  }
+}
+
+view Crowd(team: Team, count: Int) {
   plan = seating(team)
 
-  for i in 0..(crowd * plan.seats).round().to_int_clamped() {
+  for i in 0..count {
     x = between(plan.across.0, plan.across.1, spread(i + Int(team)))
     y = between(plan.down.0, plan.down.1, spread_across(i))
 

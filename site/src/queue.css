@@ -1,0 +1,43 @@
+.queue { grid-area: queue; display: flex; flex-direction: column; --sidewalk: 2.9rem }
+
+.street {
+  flex: 1;
+  position: relative;
+  background: linear-gradient(to top, #1a2046 var(--sidewalk), transparent 0);
+}
+
+.door { position: absolute; bottom: var(--sidewalk); left: 2%; width: 15%; max-height: calc(98% - var(--sidewalk)) }
+text { fill: var(--cream); font: italic 700 18px var(--serif); text-anchor: middle }
+.aside { fill: var(--mist); font-size: 16px }
+
+.line { position: absolute; inset: 0 1% 0 18% }
+.party {
+  position: absolute;
+  display: flex;
+  flex-direction: column;
+  align-items: center;
+  width: 25%;
+  height: 100%;
+  margin: 0;
+  line-height: 1.3;
+  white-space: nowrap;
+}
+.party svg { flex: none; width: 100%; height: calc(100% - var(--sidewalk)); overflow: visible }
+
+.name { margin-top: 6px; padding: 0 0.5em; border-radius: 1rem; color: var(--color) }
+.backed .name { background: var(--color); color: var(--ink) }
+.doing { color: var(--mist); font-size: 0.86em; font-variant-numeric: tabular-nums }
+
+.supporter { opacity: 0.6 }
+.mood-finished { opacity: 0.55 }
+.mood-gasping .jostle { transform: skewX(14deg) scaleY(0.85) }
+
+@media (prefers-reduced-motion: no-preference) {
+  .party { transition: left 0.3s cubic-bezier(0.3, 1.3, 0.6, 1) }
+  .mood-eating .jostle { animation: shove 0.45s ease-in-out infinite alternate }
+  .mood-waiting .jostle { animation: shove 1.6s ease-in-out infinite alternate }
+  .mood-gasping .jostle { animation: pant 0.8s ease-in-out infinite alternate }
+}
+
+@keyframes shove { from { translate: 2px; rotate: 2deg } to { translate: -4px -2px; rotate: -4deg } }
+@keyframes pant { to { scale: 1.05 0.88 } }

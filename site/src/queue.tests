@@ -1,0 +1,38 @@
+import test_tabs { BrowserTab, css, open_tab }
+import ./helpers { drag_to, text_of }
+
+with test_tabs
+
+fn places(tab: BrowserTab) -> List<Text> { tab.texts(css(".party .name")).sorted() }
+
+test "everyone waits at first, in the order in which they arrive" {
+  tab = open_tab("/")
+  expect places(tab) == ["1. Hagfish", "2. Bristles", "3. Borers", "4. Mats"]
+  expect tab.texts(css(".doing")) == ["Waiting", "Waiting", "Waiting", "Waiting"]
+  expect tab.count(css(".supporter")) == 0
+}
+
+test "the fastest eater is at the front, and a team that has finished goes to the back" {
+  tab = open_tab("/")
+  drag_to(tab, :year_1)
+
+  // The crowd is 78% full, and a full one eats 150 bites of 60 kg.
+  expect text_of(tab, ".team-hagfish .doing").starts_with("7,0")
+  expect tab.count(css(".team-hagfish .supporter")) == 5
+  drag_to(tab, :year_3)
+  expect places(tab) == ["1. Bristles", "2. Borers", "3. Mats", "4. Hagfish"]
+  expect (tab.attribute(css(".party.team-hagfish"), "style") else "").contains("75%")
+  expect text_of(tab, ".team-hagfish .doing") == "Finished"
+  expect text_of(tab, ".door") == "Open"
+  drag_to(tab, :year_30)
+  expect text_of(tab, ".door") == "Closed"
+}
+
+test "in thin oxygen the borers gasp, and the mats get past them" {
+  tab = open_tab("/")
+  drag_to(tab, :year_10)
+  expect places(tab)[..2] == ["1. Borers", "2. Mats"]
+  tab.type("Oxygen in the water", "15")
+  expect places(tab)[0] == "1. Mats"
+  expect text_of(tab, ".team-borers .doing") == "Gasping"
+}
