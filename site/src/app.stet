@@ -1,4 +1,5 @@
 import ./carcass { Carcass }
+import ./commentary { Commentary }
 import ./game
 import ./picker { Picker }
 import ./queue { Queue }
@@ -30,6 +31,7 @@ view Page() {
       <Carcass now={game.now}/>
       <Queue now={game.now} backed={game.backed}/>
       <Race now={game.now} backed={game.backed}/>
+      <Commentary dinner={game.dinner} now={game.now}/>
       <Timeline dinner={game.dinner} now={game.now}/>
     </div>
   </main>

@@ -1,0 +1,25 @@
+.commentary { grid-area: commentary; display: flex; flex-direction: column; gap: 8px; padding: 8px 12px }
+
+header { display: flex; align-items: center; gap: 10px; line-height: 1.3 }
+header svg { flex: none; width: 64px }
+header p, .earlier { color: var(--mist); font-size: 0.8rem; line-height: 1.3 }
+
+.remark {
+  position: relative;
+  display: flex;
+  align-items: center;
+  min-height: 4.9rem;
+  padding: 6px 14px;
+  border-radius: 12px;
+  background: var(--cream);
+  color: var(--ink);
+  font: italic 700 1.2rem/1.15 var(--serif);
+}
+.remark::before {
+  content: "";
+  position: absolute;
+  bottom: 100%;
+  left: 44px;
+  border: 7px solid transparent;
+  border-bottom-color: var(--cream);
+}
