@@ -30,7 +30,7 @@ view Page() {
     <div class="stage">
       <Carcass now={game.now}/>
       <Queue now={game.now} backed={game.backed}/>
-      <Race now={game.now} backed={game.backed}/>
+      <Race now={game.now} previous={game.previous_dinner} backed={game.backed}/>
       <Commentary dinner={game.dinner} now={game.now}/>
       <Timeline dinner={game.dinner} now={game.now}/>
     </div>

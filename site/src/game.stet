@@ -1,4 +1,5 @@
 // The page's state, and every way in which it can change.
+import ./attempts { Attempts }
 import ./clock { Tick, full_time }
 import ./meal { Meal }
 import ./teams { Team }
@@ -10,8 +11,11 @@ pub var backed = Team.mats
 pub var whale = Whale {}
 var tick: Tick = 0
 pub var is_playing = false
+var played = Attempts()
 
 pub live dinner = Meal(@whale)
+pub live previous_whale = @played.previous(@whale)
+pub live previous_dinner = @previous_whale.map(previous => Meal(previous))
 
 // The one instant that's on show. The tick is private, so no picture can keep a time of its own.
 pub live now = @dinner.at(@tick)
@@ -23,11 +27,13 @@ pub fn adjust(slider: Slider, setting: Int) { @whale = @whale.adjusted(slider, s
 pub fn scrub(to: Tick) {
   @is_playing = false
   @tick = to
+  @played.record(@whale)
 }
 
 pub fn play_or_pause() {
   if @tick == full_time { @tick = 0 }
   @is_playing = not @is_playing
+  @played.record(@whale)
 }
 
 task run_clock {
@@ -39,4 +45,5 @@ task run_clock {
   }
 
   @is_playing = false
+  @played.record(@whale)
 }

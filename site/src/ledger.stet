@@ -74,3 +74,10 @@ pub fn Ledger.leaders(self) -> List<Team> {
 
 // Writes some bites as a share of the whale, such as "20.5%".
 pub fn percent(bites: Bites) -> Text { "{bites / 10}.{bites % 10}%" }
+
+// Writes a gain or a loss in percentage points, such as "+13.7".
+pub fn change(from: Bites, to: Bites) -> Text {
+  sign = if to > from { "+" } else if to < from { "−" } else { "±" }
+  gap = (to - from).abs()
+  "{sign}{gap / 10}.{gap % 10}"
+}

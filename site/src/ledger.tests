@@ -1,4 +1,5 @@
 expect [percent(0), percent(7), percent(205), percent(1000)] == ["0.0%", "0.7%", "20.5%", "100.0%"]
+expect [change(80, 217), change(9, 4), change(5, 5)] == ["+13.7", "−0.5", "±0.0"]
 
 test "a bite can be dropped, and then be eaten or drift away" {
   var ledger = Ledger(300, 100)

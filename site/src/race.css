@@ -11,7 +11,7 @@
 .rim { fill: var(--cream) }
 
 .rider { position: absolute; left: 50%; translate: -50%; width: 56px; text-align: center }
-.score { position: relative; display: block; font-size: 1.05rem; line-height: 1.1; font-variant-numeric: tabular-nums }
+.score { position: relative; display: block; border-radius: 4px; background: var(--deep); font-size: 1.05rem; line-height: 1.1; font-variant-numeric: tabular-nums }
 
 /* The leader wears a crown. */
 .leading::before {
@@ -26,3 +26,9 @@
 .backed .name { background: var(--color); color: var(--ink) }
 
 .key { padding: 4px 10px 8px; color: var(--mist); font-size: 0.75rem; line-height: 1.3; text-align: center }
+
+.outline, .target { fill: none; vector-effect: non-scaling-stroke }
+.outline { stroke: white; stroke-width: 1.5; stroke-dasharray: 5 4 }
+.target { stroke: var(--color); stroke-width: 1.5; opacity: 0.4 }
+.change { color: var(--mist); font-size: 0.8rem; line-height: 1.3; font-variant-numeric: tabular-nums }
+.rung { stroke: rgb(169 189 224 / 0.14); vector-effect: non-scaling-stroke }

@@ -1,17 +1,18 @@
 // The race: a stack of dinner plates for each team, with its mascot riding on top.
 import ./creatures { Mascot }
-import ./ledger { Bites, percent }
-import ./meal { Instant }
+import ./ledger { Bites, change, percent }
+import ./meal { Instant, Meal }
 import ./teams { Team }
-import ./clock
+import ./clock { Tick, full_time }
 
 const bites_on_a_plate = 10
 
 // The picture has room for this many bites, and zooms out for a stack that grows taller.
 const least_room = 230
 
-pub view Race(now: Instant, backed: Team) {
-  live room = max(least_room, tallest(now))
+pub view Race(now: Instant, previous: Meal?, backed: Team) {
+  live tallest_outline = previous.map(attempt => tallest(attempt.at(full_time))) else 0
+  live room = max(least_room, max(tallest(now), @tallest_outline))
 
   <section class="race panel" aria-label="The race">
     <header class="caption">
@@ -20,27 +21,54 @@ pub view Race(now: Instant, backed: Team) {
     </header>
     <ul class="lanes">
       for team in Team.all {
-        score = now.ledger.score(team)
-        <li class="lane team-{team.name}" class.backed={team == backed}>
-          <div class="column">
-            <svg viewBox="-32 {-@room} 64 {@room}" preserveAspectRatio="none" aria-hidden="true">
-              <Plates score={score}/>
-            </svg>
-            <div class="rider" style.bottom="{F64(score) * 100.0 / F64(@room)}%">
-              <b class="score" class.leading={now.ledger.leaders().has(team)}>{percent(score)}</b>
-              <Mascot team={team}/>
-            </div>
-          </div>
-          <b class="name">{team.nickname}</b>
-        </li>
+        <Lane team={team} now={now} previous={previous} room={@room} is_backed={team == backed}/>
       }
     </ul>
-    <p class="key">"One plate is 1% of the whale."</p>
+    <p class="key">
+      "One plate is 1% of the whale. "
+      if previous is none {
+        "Play it, then move a slider, and this attempt stays as an outline."
+      } else {
+        "Outlines are your last attempt: dashed for now, and faint for its finish."
+      }
+    </p>
   </section>
 }
 
 fn tallest(now: Instant) -> Int {
   Team.all.map(team => Int(now.ledger.score(team))).max() else 0
+}
+
+view Lane(team: Team, now: Instant, previous: Meal?, room: Int, is_backed: Bool) {
+  live score = now.ledger.score(team)
+
+  <li class="lane team-{team.name}" class.backed={is_backed}>
+    <div class="column">
+      <svg viewBox="-32 {-room} 64 {room}" preserveAspectRatio="none" aria-hidden="true">
+        for height in 50..=room by 50 { <path class="rung" d="M-32 {-height}h64"/> }
+        <Plates score={@score}/>
+        if previous is some(attempt) {
+          <Outline team={team} attempt={attempt} tick={now.tick}/>
+        }
+      </svg>
+      <div class="rider" style.bottom="{F64(@score) * 100.0 / F64(room)}%">
+        <b class="score" class.leading={now.ledger.leaders().has(team)}>{percent(@score)}</b>
+        <Mascot team={team}/>
+      </div>
+    </div>
+    <b class="name">{team.nickname}</b>
+    if previous is some(attempt) {
+      <span class="change">{change(attempt.at(now.tick).ledger.score(team), @score)}</span>
+    }
+  </li>
+}
+
+view Outline(team: Team, attempt: Meal, tick: Tick) {
+  final_score = attempt.at(full_time).ledger.score(team)
+  score = attempt.at(tick).ledger.score(team)
+
+  <rect class="target" x="-31" y={-final_score} width="62" height={final_score} rx="3"/>
+  <rect class="outline" x="-31" y={-score} width="62" height={score} rx="3"/>
 }
 
 // A stack is one unit tall for each bite, so a plate that's only begun is drawn thinner.

@@ -1,4 +1,4 @@
-import test_tabs { css, open_tab }
+import test_tabs { BrowserTab, css, open_tab, wait }
 import ./helpers { drag_to, tenths }
 
 with test_tabs
@@ -28,4 +28,51 @@ test "the team that you back is marked, and changes no score" {
   expect tab.is_checked("Bristle worms") and not tab.is_checked("Bacterial mats")
   expect tab.texts(css(".lane.backed .name")) == ["Bristles"]
   expect tenths(tab, ".score") == scores
+}
+
+fn heights(tab: BrowserTab, shape: Str) -> List<Int?> {
+  Team.all.map(team => (try tab.attribute(css(".team-{team.name} {shape}"), "height")).to_int())
+}
+
+test "the previous attempt lingers as an outline, at the same instant and at its end" {
+  tab = open_tab("/")
+  drag_to(tab, :year_50)
+  expect tab.count(css(".outline, .ring")) == 0
+  tab.type("Oxygen in the water", "40")
+  tab.type("Oxygen in the water", "15")
+  expect tenths(tab, ".score") == [186, 119, 21, 217]
+  expect heights(tab, ".outline") == [199, 200, 224, 80]
+  expect tab.texts(css(".change")) == ["−1.3", "−8.1", "−20.3", "+13.7"]
+  expect tab.name_of(css(".slider-oxygen .ring")) == "It was 90%"
+
+  drag_to(tab, :year_10)
+  expect heights(tab, ".outline") == [199, 200, 111, 40]
+  expect heights(tab, ".target") == [199, 200, 224, 80]
+
+  // Going back to the first whale makes the second one the outline.
+  tab.type("Oxygen in the water", "90")
+  expect heights(tab, ".outline") == [186, 114, 3, 41]
+}
+
+test "a whale that was never played leaves no outline" {
+  tab = open_tab("/")
+  tab.type("Oxygen in the water", "15")
+  tab.click("Play")
+  expect tab.count(css(".outline")) == 0
+}
+
+test "the outline holds still while a slider is dragged during play" {
+  tab = open_tab("/")
+  tab.click("Play")
+  for oxygen in ["70", "40", "15"] {
+    tab.type("Oxygen in the water", oxygen)
+    wait(500ms)
+  }
+
+  expect heights(tab, ".target") == [199, 200, 224, 80]
+
+  // The whale that reaches full time counts as an attempt too.
+  wait(30s)
+  tab.type("Whale size", "100")
+  expect heights(tab, ".target") == [186, 119, 21, 217]
 }

@@ -45,3 +45,15 @@ input::-moz-range-thumb {
   border-radius: 50%;
   background: var(--ink);
 }
+
+/* This ring is where the thumb was in the previous attempt. */
+.ring {
+  position: absolute;
+  top: 3px;
+  left: calc((100% - var(--thumb)) * var(--along));
+  width: var(--thumb);
+  height: var(--thumb);
+  border: 2px dashed var(--ink);
+  border-radius: 50%;
+  pointer-events: none;
+}

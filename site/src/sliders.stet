@@ -22,8 +22,22 @@ view Control(slider: Slider) {
         value={@setting}
         on.input={game.adjust(slider, value)}
       />
+      if game.previous_whale is some(previous) and previous.setting(slider) != @setting {
+        <Ring slider={slider} setting={previous.setting(slider)}/>
+      }
     </div>
     <small>{slider.low_word}</small>
     <small class="high">{slider.high_word}</small>
   </div>
+}
+
+view Ring(slider: Slider, setting: Int) {
+  along = F64(setting - slider.low) / F64(slider.high - slider.low)
+
+  <span
+    class="ring"
+    role="img"
+    aria-label="It was {setting}{slider.unit}"
+    style.--along="{along}"
+  ></span>
 }
