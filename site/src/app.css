@@ -29,6 +29,9 @@ h1 { margin-bottom: 6px; font: 700 2.4rem/0.95 var(--serif); letter-spacing: -0.
 h1 span { display: block; color: #1a5fd0; font-size: 0.8em; font-style: italic }
 header p { line-height: 1.3 }
 
+.heading { display: flex; justify-content: space-between; align-items: baseline }
+.tally { color: var(--faded-ink); font-size: 0.8rem; line-height: 1 }
+
 .disclaimer { margin-top: auto; color: var(--faded-ink); font-size: 0.8rem; line-height: 1.3 }
 .disclaimer b { color: var(--ink) }
 

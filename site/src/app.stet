@@ -6,6 +6,8 @@ import ./queue { Queue }
 import ./race { Race }
 import ./sliders { Sliders }
 import ./timeline { Timeline }
+import ./trophies
+import ./verdict { Verdict }
 
 view Page() {
   <main class="dark">
@@ -15,7 +17,10 @@ view Page() {
         <p>"One whale, four teams, fifty years. Whoever eats the most wins."</p>
       </header>
       <section>
-        <h2>"1 · Back a team"</h2>
+        <div class="heading">
+          <h2>"1 · Back a team"</h2>
+          <span class="tally">"Won with {trophies.won.size} of 4"</span>
+        </div>
         <Picker/>
       </section>
       <section>
@@ -29,6 +34,7 @@ view Page() {
     </div>
     <div class="stage">
       <Carcass now={game.now}/>
+      <Verdict now={game.now} backed={game.backed}/>
       <Queue now={game.now} backed={game.backed}/>
       <Race now={game.now} previous={game.previous_dinner} backed={game.backed}/>
       <Commentary dinner={game.dinner} now={game.now}/>

@@ -24,3 +24,17 @@ input { appearance: none; position: absolute; inset: 0; width: 100%; height: 100
 input::before, input::after { content: none }
 
 .portrait { width: 92px; height: 46px; margin-bottom: 4px; padding: 5px 18px 0; border-radius: 46px 46px 0 0; background: var(--ink) }
+
+.trophy {
+  position: absolute;
+  top: 5px;
+  right: 5px;
+  display: grid;
+  place-items: center;
+  width: 26px;
+  height: 26px;
+  border: 2px solid var(--ink);
+  border-radius: 50%;
+  background: var(--oil);
+  pointer-events: none;
+}

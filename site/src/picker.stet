@@ -1,7 +1,9 @@
 // The choice of a team to back.
+import icons { Icon }
 import ./creatures { Mascot }
 import ./game
 import ./teams { Team }
+import ./trophies
 
 pub view Picker() {
   <div class="picker" role="radiogroup" aria-label="Your team">
@@ -17,6 +19,9 @@ pub view Picker() {
         <span class="portrait"><Mascot team={team}/></span>
         <b>{team.label}</b>
         <small>"eat {team.food.label.lower_ascii()}"</small>
+        if trophies.won.has(team) {
+          <span class="trophy" role="img" aria-label="Trophy"><Icon name={icons.trophy}/></span>
+        }
       </label>
     }
   </div>

@@ -1,0 +1,24 @@
+.verdict { grid-area: carcass; position: relative; overflow: hidden; padding: 2.9rem 10px 0; pointer-events: none }
+
+.banner {
+  position: relative;
+  width: fit-content;
+  margin: auto;
+  padding: 8px 20px 10px;
+  border-radius: 12px;
+  background: var(--cream);
+  color: var(--ink);
+  line-height: 1.3;
+  text-align: center;
+}
+.won { background: var(--color) }
+.headline { font: italic 700 2em/1.15 var(--serif) }
+
+.bunting { position: absolute; inset: 3.4rem 0 auto; display: flex; gap: 3px; border-top: 2px solid var(--cream) }
+.bunting i { flex: 1; aspect-ratio: 1; background: var(--color); clip-path: polygon(0 0, 100% 0, 50% 100%) }
+
+@media (prefers-reduced-motion: no-preference) {
+  .won { animation: cheer 0.5s ease-out }
+}
+
+@keyframes cheer { 40% { scale: 1.08; rotate: -2deg } }

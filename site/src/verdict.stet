@@ -1,0 +1,42 @@
+// The result, which hangs over the seabed at full time.
+import ./ledger { Ledger, percent }
+import ./meal { Instant }
+import ./teams { Team }
+
+pub view Verdict(now: Instant, backed: Team) {
+  // The status is always there, so that a screen reader announces it when it's filled.
+  <div class="verdict" role="status">
+    if now.is_full_time() {
+      has_won = now.ledger.leaders() == [backed]
+      if has_won { <Bunting/> }
+      <div class="banner team-{backed.name}" class.won={has_won}>
+        <p class="headline">{headline(now.ledger.leaders(), backed)}</p>
+        <p class="detail">{detail(now.ledger, backed)}</p>
+      </div>
+    }
+  </div>
+}
+
+fn headline(winners: [Team], backed: Team) -> Text {
+  match winners {
+    [winner] if winner == backed => "Your {winner.label.lower_ascii()} win!"
+    [winner] => "{winner.label} win"
+    else => "Dead heat: {winners.map(team => team.nickname.lower_ascii()).join(" and ")}"
+  }
+}
+
+fn detail(final: Ledger, backed: Team) -> Text {
+  score = final.score(backed)
+  rivals = Team.all.filter(team => team != backed)
+  best_rival = rivals.map(team => final.score(team)).max() else panic("there are four teams")
+  ate = "Your {backed.nickname.lower_ascii()} ate {percent(score)}"
+  if score > best_rival { return "{ate}, and no rival got past {percent(best_rival)}." }
+  if score == best_rival { return "{ate}. A nudge of a slider could settle it." }
+  "{ate}, with {percent(best_rival)} to beat. Try a little sabotage."
+}
+
+view Bunting() {
+  <div class="bunting">
+    for flag in 0..20 { <i class="team-{Team.all[flag % 4].name}"></i> }
+  </div>
+}

@@ -1,0 +1,37 @@
+import test_tabs { css, open_tab }
+import ./helpers { drag_to, text_of }
+
+test "the verdict waits for full time, and then follows the sliders" with test_tabs {
+  tab = open_tab("/")
+  drag_to(tab, :year_30)
+  expect tab.count(css(".banner")) == 0
+  drag_to(tab, :year_50)
+  expect text_of(tab, ".headline") == "Bone-boring worms win"
+  expect text_of(tab, ".detail") == "Your mats ate 8.0%, with 22.4% to beat. Try a little sabotage."
+  tab.type("Oxygen in the water", "15")
+  expect text_of(tab, ".headline") == "Your bacterial mats win!"
+  expect text_of(tab, ".detail") == "Your mats ate 21.7%, and no rival got past 18.6%."
+}
+
+test "only a win at full time earns a trophy, which is counted once and kept" with test_tabs {
+  tab = open_tab("/")
+  tab.click("Hagfish")
+  drag_to(tab, :year_1)
+  drag_to(tab, :year_50)
+  expect text_of(tab, ".tally") == "Won with 0 of 4"
+  for tonnes in ["15", "60", "15"] { tab.type("Whale size", tonnes) }
+  tab.reload()
+  expect text_of(tab, ".tally") == "Won with 1 of 4"
+  expect tab.texts(css(".choice:has(.trophy) b")) == ["Hagfish"]
+}
+
+test "a dead heat names both teams, and earns no trophy" with test_tabs {
+  tab = open_tab("/")
+  tab.click("Hagfish")
+  tab.type("Oil in the bones", "70")
+  tab.type("Oxygen in the water", "68")
+  drag_to(tab, :year_50)
+  expect text_of(tab, ".headline") == "Dead heat: hagfish and bristles"
+  expect text_of(tab, ".detail") == "Your hagfish ate 19.9%. A nudge of a slider could settle it."
+  expect tab.count(css(".leading")) == 2 and tab.count(css(".trophy")) == 0
+}
