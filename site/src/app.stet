@@ -1,3 +1,4 @@
+import ./advice { Advice }
 import ./carcass { Carcass }
 import ./commentary { Commentary }
 import ./game
@@ -26,6 +27,7 @@ view Page() {
       <section>
         <h2>"2 · Rig the whale"</h2>
         <Sliders/>
+        <Advice key={game.backed} team={game.backed}/>
       </section>
       <p class="disclaimer">
         <b>"The numbers are a toy model."</b>

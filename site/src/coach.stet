@@ -13,3 +13,10 @@ pub table winning_whale(team: Team) -> Whale {
 // Every team can win alone somewhere on the sliders. The compiler plays these four meals itself.
 const every_team_can_win = Team.all.all(team => Meal(winning_whale(team)).winners() == [team])
 claim every_team_can_win
+
+pub table hint(team: Team) -> Str {
+  :hagfish  => "Order a small whale, and finish it before it crumbles. Grease the bones to put the borers off."
+  :bristles => "Order more whale than the hagfish can manage, and grease the bones to put the borers off."
+  :borers   => "Lean bones starve the mats, and leave more to bore. Keep the oxygen coming."
+  :mats     => "Borers spill your oil as they drill. They need oxygen, and you don't."
+}

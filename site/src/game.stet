@@ -24,6 +24,8 @@ pub fn back(team: Team) { @backed = team }
 
 pub fn adjust(slider: Slider, setting: Int) { @whale = @whale.adjusted(slider, setting) }
 
+pub fn serve(chosen: Whale) { @whale = chosen }
+
 pub fn scrub(to: Tick) {
   @is_playing = false
   @tick = to

@@ -1,0 +1,14 @@
+// The coach's hint, which stays folded away so that it spoils nothing.
+import ./coach
+import ./game
+import ./teams { Team }
+
+pub view Advice(team: Team) {
+  <details>
+    <summary>"Stuck? Ask the coach"</summary>
+    <p>
+      "“{coach.hint(team)}” "
+      <button class="link" on.click={game.serve(coach.winning_whale(team))}>"Rig it for me"</button>
+    </p>
+  </details>
+}
