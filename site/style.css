@@ -42,3 +42,11 @@ h2 { font-size: 0.75rem; font-weight: 700; letter-spacing: 0.12em; text-transfor
 /* Each of the three pictures is headed by its name and the time that it shows. */
 .caption { position: relative; display: flex; justify-content: space-between; align-items: baseline; padding: 10px 14px 0 }
 .when { color: #d3e0f7; font-size: 0.8rem; font-variant-numeric: tabular-nums }
+
+@media (max-width: 720px) {
+  .panel { border-radius: 0 }
+}
+
+@media (min-width: 1600px) and (min-height: 900px) {
+  :root { font-size: 120% }
+}

@@ -11,7 +11,7 @@ main {
   position: relative;
   display: flex;
   flex-direction: column;
-  gap: 14px;
+  gap: clamp(10px, 9vh - 50px, 36px);
   padding: 16px 14px 12px 20px;
   background: var(--cream);
   color: var(--ink);
@@ -23,7 +23,7 @@ main {
   inset: 0 -8px 0 100%;
   background: radial-gradient(circle at 0 50%, var(--cream) 7.5px, transparent 8px) 0 0 / 8px 16px;
 }
-.menu section { display: grid; gap: 8px; align-content: start }
+.menu section { display: grid; gap: clamp(6px, 3vh - 14px, 16px); align-content: start }
 
 h1 { margin-bottom: 6px; font: 700 2.4rem/0.95 var(--serif); letter-spacing: -0.02em }
 h1 span { display: block; color: #1a5fd0; font-size: 0.8em; font-style: italic }
@@ -38,10 +38,48 @@ header p { line-height: 1.3 }
 .stage {
   display: grid;
   grid-template:
-    "carcass race" minmax(19rem, 1fr)
-    "queue commentary" minmax(12.5rem, 0.36fr)
+    "carcass race" minmax(18rem, 1fr)
+    "queue commentary" minmax(12rem, 0.36fr)
     "timeline timeline" auto
     / minmax(0, 1.8fr) minmax(19rem, 1fr);
   gap: 10px;
   padding: 12px 12px 12px 20px;
+}
+
+/* On a tablet, the menu card lies across the top. */
+@media (max-width: 1060px) {
+  main { grid-template: auto 1fr / minmax(0, 1fr) }
+  .menu { display: grid; grid-template-columns: 1fr 1fr; gap: 10px 28px; padding: 14px 16px 8px }
+  .menu header, .disclaimer { grid-column: 1 / -1 }
+  .menu::after {
+    inset: 100% 0 -8px;
+    background: radial-gradient(circle at 50% 0, var(--cream) 7.5px, transparent 8px) 0 0 / 16px 8px;
+  }
+  h1 span { display: inline }
+  .stage { padding: 18px 8px 8px }
+}
+
+/* On a phone, the pictures go between the halves of the menu card, so that the whale is on the first
+   screen and the sliders are next to the race. Everything scrolls under the timeline. */
+@media (max-width: 720px) {
+  main {
+    grid-template:
+      "title" auto
+      "teams" auto
+      "carcass" max(15rem, 56vw)
+      "queue" 9.5rem
+      "race" 20rem
+      "commentary" auto
+      "rig" auto
+      "disclaimer" auto
+      "timeline" auto
+      / minmax(0, 1fr);
+  }
+  .menu, .stage { display: contents }
+  .menu::after { content: none }
+  .menu > * { margin: 0; padding: 8px 14px; background: var(--cream) }
+  .menu header { padding-top: 14px }
+  .menu section { padding-block: 12px }
+  .rig { grid-area: rig }
+  h1 { font-size: 2rem }
 }

@@ -24,7 +24,7 @@ view Page() {
         </div>
         <Picker/>
       </section>
-      <section>
+      <section class="rig">
         <h2>"2 · Rig the whale"</h2>
         <Sliders/>
         <Advice key={game.backed} team={game.backed}/>

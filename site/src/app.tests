@@ -1,5 +1,5 @@
 import test_tabs { BrowserTab, css, open_tab, wait }
-import ./helpers { When, drag_to, tenths, text_of }
+import ./helpers { When, drag_to, tenths, text_of, time_slider }
 
 with test_tabs
 
@@ -27,4 +27,32 @@ test "the three pictures show the same instant, however the clock and the slider
 
 test "the page says that its numbers are a toy model" {
   expect open_tab("/").is_visible("The numbers are a toy model.")
+}
+
+test "a laptop shows the pictures and the timeline together, and a phone keeps the timeline near" {
+  tab = open_tab("/")
+  for (width, height) in [(1280, 720), (820, 1100), (360, 740)] {
+    tab.resize(width, height)
+    expect not tab.overflows_horizontally(css("html"))
+    timeline = tab.bounding_box(css(".timeline"))
+    expect timeline.y + timeline.height <= F64(height) + 1.0
+  }
+}
+
+test "the timeline can be dragged past its end with a pointer, and stepped with the keys" {
+  tab = open_tab("/")
+  tab.point_at(time_slider, 10.0, 30.0)
+  tab.pointer_down()
+  tab.point_at(time_slider, tab.bounding_box(time_slider).width + 15.0, 30.0)
+  expect text_of(tab, ".clock") == "50 years" and pictures_agree(tab)
+  tab.pointer_up()
+  tab.press("left")
+  expect text_of(tab, ".clock") == "49 years, 9 months"
+}
+
+test "nothing that a person does at random breaks the page" {
+  set_time_limit(2m)
+  tab = open_tab("/")
+  tab.run_random_steps(40)
+  expect pictures_agree(tab)
 }

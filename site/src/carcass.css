@@ -62,3 +62,7 @@ svg { width: 100%; height: 100%; overflow: visible }
 @keyframes hover { from { translate: 0 -2px } to { translate: 0 2px } }
 @keyframes rise { from { translate: 0 25px; opacity: 0 } 50% { opacity: 0.6 } to { translate: 0 -25px; opacity: 0 } }
 @keyframes munch { from { rotate: -4deg } to { rotate: 4deg; scale: 1 0.93 } }
+
+@media (max-width: 720px) {
+  .larder { font-size: 0.7rem }
+}

@@ -23,3 +23,7 @@ header p, .earlier { color: var(--mist); font-size: 0.8rem; line-height: 1.3 }
   border: 7px solid transparent;
   border-bottom-color: var(--cream);
 }
+
+@media (max-width: 720px) {
+  .earlier { display: none }
+}

@@ -38,3 +38,11 @@ input::before, input::after { content: none }
   background: var(--oil);
   pointer-events: none;
 }
+
+@media (max-width: 720px) {
+  .picker { grid-template-columns: repeat(4, minmax(0, 1fr)); gap: 4px }
+  .choice { padding-inline: 4px; font-size: 0.75rem }
+  .portrait { width: 64px; height: 32px; padding: 4px 12px 0 }
+  .trophy { top: -6px; right: -4px }
+  small { margin-top: auto }
+}

@@ -41,3 +41,7 @@ text { fill: var(--cream); font: italic 700 18px var(--serif); text-anchor: midd
 
 @keyframes shove { from { translate: 2px; rotate: 2deg } to { translate: -4px -2px; rotate: -4deg } }
 @keyframes pant { to { scale: 1.05 0.88 } }
+
+@media (max-width: 1200px) {
+  .party { font-size: 0.75rem }
+}

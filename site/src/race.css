@@ -4,13 +4,13 @@
 .lane { display: flex; flex-direction: column; align-items: center; margin: 0 }
 
 /* The margin leaves room for the rider of the tallest stack. */
-.column { position: relative; flex: 1; width: 100%; margin-top: 74px; box-shadow: 0 3px var(--cream) }
+.column { position: relative; flex: 1; width: 100%; margin-top: 4.7rem; box-shadow: 0 3px var(--cream) }
 .column > svg { position: absolute; inset: 0; width: min(94%, 7rem); height: 100%; margin: auto; overflow: visible }
 
 .bowl { fill: var(--color) }
 .rim { fill: var(--cream) }
 
-.rider { position: absolute; left: 50%; translate: -50%; width: 56px; text-align: center }
+.rider { position: absolute; left: 50%; translate: -50%; width: 3.5rem; text-align: center }
 .score { position: relative; display: block; border-radius: 4px; background: var(--deep); font-size: 1.05rem; line-height: 1.1; font-variant-numeric: tabular-nums }
 
 /* The leader wears a crown. */

@@ -57,3 +57,7 @@ input::-moz-range-thumb {
   border-radius: 50%;
   pointer-events: none;
 }
+
+@media (max-width: 720px), (max-height: 700px) {
+  small { display: none }
+}

@@ -80,3 +80,13 @@ input::-moz-range-thumb {
 
 .marks { grid-column: 1 / -1; position: relative; height: 1.1rem; margin: 0 calc(var(--thumb) / 2) }
 .marks span { position: absolute; translate: -50%; color: var(--mist); font-size: 0.75rem; white-space: nowrap }
+
+@media (max-width: 1060px) {
+  .timeline { position: sticky; bottom: 0; box-shadow: 0 -4px 14px var(--abyss) }
+}
+
+@media (max-width: 720px) {
+  .timeline { padding-top: 8px; background: var(--abyss); box-shadow: none }
+  .track { height: 46px; margin-top: 4px }
+  .sum { grid-area: 4 / 1 / auto / -1; font-size: 0.75rem; text-align: center }
+}

@@ -22,3 +22,8 @@
 }
 
 @keyframes cheer { 40% { scale: 1.08; rotate: -2deg } }
+
+@media (max-width: 720px), (max-height: 700px) {
+  .verdict { padding-top: 2.1rem; font-size: 0.75rem }
+  .banner { padding: 4px 12px 6px }
+}
