@@ -46,6 +46,14 @@ header p { line-height: 1.3 }
   padding: 12px 12px 12px 20px;
 }
 
+/* Where height is scarce, the commentary gives some of its room to the plates. */
+@media (max-width: 1060px), (max-height: 770px) {
+  .stage {
+    grid-template-areas: "carcass race" "queue race" "queue commentary" "timeline timeline";
+    grid-template-rows: minmax(18rem, 1fr) 1.5rem 8rem auto;
+  }
+}
+
 /* On a tablet, the menu card lies across the top. */
 @media (max-width: 1060px) {
   main { grid-template: auto 1fr / minmax(0, 1fr) }

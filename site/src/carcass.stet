@@ -15,7 +15,7 @@ pub view Carcass(now: Instant) {
 
   <section class="carcass panel" aria-label="The carcass" style.--oxygen="{now.whale.oxygen}%">
     <div class="scene">
-      <svg viewBox="-300 -240 600 310" preserveAspectRatio="xMidYMax" aria-hidden="true">
+      <svg viewBox="-300 -250 600 320" preserveAspectRatio="xMidYMax" aria-hidden="true">
         <Sea oxygen={now.whale.oxygen} drifted={now.ledger.drifted}/>
         <Submarine/>
         <g class="whale" transform="scale({@scale.round_to(2)}) translate(-252 -160)">
@@ -24,7 +24,9 @@ pub view Carcass(now: Instant) {
             <Flesh share={share_left(now, :flesh)} oiliness={F64(now.whale.oiliness) / 100.0}/>
           </g>
           <Scraps bites={now.ledger.left(:scraps)}/>
-          for team in Team.all.reversed() { <Crowd team={team} count={headcount(now, team)}/> }
+          for team in Team.all.reversed() {
+            <Crowd team={team} count={headcount(now, team)} flesh_left={share_left(now, :flesh)}/>
+          }
         </g>
         if now.ledger.remaining() == 0 { <SoldOut/> }
       </svg>
@@ -73,7 +75,7 @@ view Sea(oxygen: Int, drifted: Int) {
 
 // The camera crew, whose lamp is the only reason that there's anything to see.
 view Submarine() {
-  <g transform="translate(-235 -205)">
+  <g transform="translate(-258 -182)">
     <linearGradient id="beam" x2="1" y2="0.7">
       <stop stop-color="#cfeeff" stop-opacity="0.3"/>
       <stop offset="0.7" stop-color="#cfeeff" stop-opacity="0"/>
@@ -127,12 +129,15 @@ fn headcount(now: Instant, team: Team) -> Int {
   }
 }
 
-view Crowd(team: Team, count: Int) {
+view Crowd(team: Team, count: Int, flesh_left: F64) {
   plan = seating(team)
+
+  // The hagfish follow the flesh down.
+  dive = if team == :hagfish { between(100.0, 0.0, flesh_left) } else { 0.0 }
 
   for i in 0..count {
     x = between(plan.across.0, plan.across.1, spread(i + Int(team)))
-    y = between(plan.down.0, plan.down.1, spread_across(i))
+    y = dive + between(plan.down.0, plan.down.1, spread_across(i))
 
     // Everyone faces the middle of the table.
     facing = if x < 220.0 { -plan.size } else { plan.size }

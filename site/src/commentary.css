@@ -24,6 +24,9 @@ header p, .earlier { color: var(--mist); font-size: 0.8rem; line-height: 1.3 }
   border-bottom-color: var(--cream);
 }
 
-@media (max-width: 720px) {
+@media (max-width: 1060px), (max-height: 770px) {
+  header svg { width: 48px }
+  .remark { min-height: 4.1rem; font-size: 1.05rem }
+  .remark::before { left: 28px }
   .earlier { display: none }
 }

@@ -22,7 +22,7 @@ pub fn line(event: Event) -> Text {
     :finishes(:bristles) => "Last scrap gone. Bristles put their feet up. Takes a while."
     :finishes(:borers) => "Bone gone. Borers have eaten their own house."
     :finishes(:mats) => "Oil's dry. Mats stop. Hard to tell, frankly."
-    :last_diner(team) => "{team.nickname}: last diner at the whale. Staff stacking chairs."
+    :last_diner(team) => "{team.nickname} alone. Last diner at the whale. Staff stacking chairs."
 
     :ribs_showing => "Half the flesh gone. Ribs showing. Crumbs everywhere."
     :skeleton_crumbling => "Half the skeleton down. Oil leaking. That's the mats' lunch."

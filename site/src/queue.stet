@@ -29,13 +29,18 @@ pub view Queue(now: Instant, backed: Team) {
             style.left="{place * 25}%"
           >
             <Party team={team} mood={turns.mood(now, team)} crowd={now.crowd(team)}/>
-            <b class="name">"{place + 1}. {team.nickname}"</b>
+            <b class="name">{ticket(now, team, place)}</b>
             <small class="doing">{doing(now, team)}</small>
           </li>
         }
       </ul>
     </div>
   </section>
+}
+
+// A team that has finished has no number, which could be mistaken for its place in the race.
+fn ticket(now: Instant, team: Team, place: Int) -> Text {
+  if turns.mood(now, team) == :finished { team.nickname } else { "{place + 1}. {team.nickname}" }
 }
 
 fn doing(now: Instant, team: Team) -> Text {
@@ -88,7 +93,7 @@ view Party(team: Team, mood: Mood, crowd: F64) {
     <g class="jostle">
       <g transform="scale(1.15)"><Creature team={team} is_asleep={mood == :finished}/></g>
     </g>
-    if mood == :finished { <text class="aside" x="26" y="-54">"z z Z"</text> }
+    if mood == :finished { <text class="aside" x="30" y="-68">"z z Z"</text> }
     if mood == :gasping { <text class="aside" x="30" y="-62">"Air!"</text> }
   </svg>
 }

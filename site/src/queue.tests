@@ -20,7 +20,7 @@ test "the fastest eater is at the front, and a team that has finished goes to th
   expect text_of(tab, ".team-hagfish .doing").starts_with("7,0")
   expect tab.count(css(".team-hagfish .supporter")) == 5
   drag_to(tab, :year_3)
-  expect places(tab) == ["1. Bristles", "2. Borers", "3. Mats", "4. Hagfish"]
+  expect places(tab) == ["1. Bristles", "2. Borers", "3. Mats", "Hagfish"]
   expect (tab.attribute(css(".party.team-hagfish"), "style") else "").contains("75%")
   expect text_of(tab, ".team-hagfish .doing") == "Finished"
   expect text_of(tab, ".door") == "Open"

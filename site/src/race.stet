@@ -29,7 +29,7 @@ pub view Race(now: Instant, previous: Meal?, backed: Team) {
       if previous is none {
         "Play it, then move a slider, and this attempt stays as an outline."
       } else {
-        "Outlines are your last attempt: dashed for now, and faint for its finish."
+        "Dashes show your last attempt at this time, and faint lines its finish."
       }
     </p>
   </section>

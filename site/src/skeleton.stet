@@ -4,6 +4,10 @@ import ./scatter { between, piece_left, spread }
 const rib_count = 8
 const vertebra_count = 13
 
+// The skull is a long snout over an open jaw, which has four teeth.
+const skull = "M-94-38A150 150 0 0 1 4-74A42 74 0 0 1 44 0H-36L-82-20"
+  + "l7-9 6 11 9-9 6 11 9-9 6 11 9-9 6 11L-4-34Z"
+
 // `share` is how much of the bone is left, and `oiliness` is how much of what stands is oil. The
 // oil is drawn as a gold core in each bone.
 pub view Skeleton(share: F64, oiliness: F64) {
@@ -20,13 +24,7 @@ pub view Skeleton(share: F64, oiliness: F64) {
       oiliness={oiliness}
     />
   }
-  <Bone
-    shape="M-50-22L30-56V0H-8Z"
-    x={72}
-    size={piece_left(0.35, share)}
-    oiliness={oiliness * 0.7}
-  />
-  <Skull size={piece_left(0.0, share)} oiliness={oiliness * 0.7}/>
+  <Skull size={min(1.0, share * 2.0).sqrt()} oiliness={oiliness * 0.7}/>
 }
 
 // A rib wears down from its tip.
@@ -41,8 +39,8 @@ view Rib(rib: Int, left: F64, oiliness: F64) {
 }
 
 view Skull(size: F64, oiliness: F64) {
-  <Bone shape="M-42 0a42 68 0 0 1 84 0Z" x={104} size={size} oiliness={oiliness}/>
-  <path d="M-22-46a9 9 0 0 0 18 0Z" transform="translate(104 159) scale({size})" fill="var(--ink)"/>
+  <Bone shape={skull} x={104} size={size} oiliness={oiliness}/>
+  <path d="M4-46a9 9 0 0 0 18 0Z" transform="translate(104 159) scale({size})" fill="var(--ink)"/>
 }
 
 view Bone(shape: Str, x: Int, size: F64, oiliness: F64) {

@@ -16,6 +16,7 @@ input {
   min-height: 0;
   margin: 0;
   background: none;
+  overflow: visible;
   outline: none;
   cursor: pointer;
   --rail: linear-gradient(90deg, var(--from), var(--to));

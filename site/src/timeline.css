@@ -51,6 +51,7 @@ input {
   height: 100%;
   margin: 0;
   background: none;
+  overflow: visible;
   outline: none;
   cursor: ew-resize;
   touch-action: pan-y;

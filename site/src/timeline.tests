@@ -49,3 +49,17 @@ test "grabbing the timeline stops the clock, but moving a slider doesn't" {
   wait(1s)
   expect tab.is_visible("Replay") and text_of(tab, ".clock") == "50 years"
 }
+
+test "the track stacks the four scores and what remains, under what has drifted" {
+  tab = open_tab("/")
+
+  // At ten years the scores are 199, 200, 111 and 40, and 247 bites have drifted.
+  tops = [
+    ("team-hagfish", 801), ("team-bristles", 601), ("team-borers", 490), ("team-mats", 450),
+    ("remains", 247),
+  ]
+  for (name, top) in tops {
+    points = tab.attribute(css("polygon.{name}"), "points") else ""
+    expect points.contains(" 208,{top} ")
+  }
+}
