@@ -43,3 +43,13 @@ test "the whale grows with its size, and turns gold with its oil" {
   tab.type("Oil in the bones", "80")
   expect tab.count(gold) > before
 }
+
+test "the gold core of a rib drains as the mats eat the oil" {
+  tab = open_tab("/")
+  tab.type("Oxygen in the water", "15")
+  expect tab.count(css(".rib [stroke-width='4']")) == 8
+
+  // A quarter of the bone has gone by the end, and one rib with it.
+  drag_to(tab, :year_50)
+  expect tab.count(css(".rib")) == 7 and tab.count(css(".rib [stroke-width='0']")) == 7
+}

@@ -76,3 +76,19 @@ test "the outline holds still while a slider is dragged during play" {
   tab.type("Whale size", "100")
   expect heights(tab, ".target") == [186, 119, 21, 217]
 }
+
+test "stacks are drawn to scale, fit the picture, and carry their riders" {
+  tab = open_tab("/")
+  tab.type("Oil in the bones", "10")
+  drag_to(tab, :year_50)
+  scores = [199, 200, 403, 26]
+  expect tenths(tab, ".score") == scores
+  for i, team in Team.all {
+    column = tab.bounding_box(css(".team-{team.name} .column"))
+    top = column.y + column.height * (1.0 - F64(scores[i]) / 403.0)
+    plates = tab.bounding_boxes(css(".team-{team.name} .plate"))
+    rider = tab.bounding_box(css(".team-{team.name} .rider"))
+    expect (plates[plates.size - 1].y - top).abs() < 0.5
+    expect (rider.y + rider.height - top).abs() < 0.5
+  }
+}

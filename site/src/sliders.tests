@@ -1,0 +1,14 @@
+import test_tabs { css, open_tab }
+import ./helpers { drag_to }
+
+test "pressing a ring takes its slider back to the previous attempt" with test_tabs {
+  tab = open_tab("/")
+  drag_to(tab, :year_1)
+  tab.type("Oil in the bones", "15")
+  ring = tab.bounding_box(css(".ring"))
+  track = tab.bounding_box(css(".slider-oil input"))
+  tab.point_at(css(".slider-oil input"), ring.x + ring.width / 2.0 - track.x, track.height / 2.0)
+  tab.pointer_down()
+  tab.pointer_up()
+  expect tab.value("Oil in the bones") == "50" and tab.count(css(".ring")) == 0
+}
