@@ -70,6 +70,11 @@ claim every route: Route {
   if route.fate is :eaten(team) { route.food == team.food }
 }
 
+// Only flesh falls into the mud.
+claim every route: Route {
+  if route.fate == :dropped { route.food == :flesh }
+}
+
 // The bites a year that take a route, given the bites a year that each team is eating.
 pub fn Route.rate(self, now: Ledger, pace: fn(Team) -> F64) -> F64 {
   left = F64(now.left(@food))

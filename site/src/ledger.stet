@@ -40,10 +40,21 @@ pub fn Ledger.eaten(self) -> Bites {
   total(@scores)
 }
 
-// Whether this could come after `earlier`: nobody gives back a bite, and nothing drifts home.
+// Whether this could come after `earlier`: nobody gives back a bite, nothing drifts home, and what
+// a team has gained has gone from its own food. Scraps fall from the flesh, so those two go
+// together.
 pub spec fn Ledger.follows(self, earlier: Ledger) -> Bool {
-  @drifted >= earlier.drifted and every team: Team { @score(team) >= earlier.score(team) }
+  @drifted >= earlier.drifted
+    and every team: Team { @gained(team, earlier) >= 0 }
+    and @gained(:hagfish, earlier) <= @lost(:flesh, earlier)
+    and @gained(:hagfish, earlier) + @gained(:bristles, earlier)
+      <= @lost(:flesh, earlier) + @lost(:scraps, earlier)
+    and @gained(:borers, earlier) <= @lost(:bone, earlier)
+    and @gained(:mats, earlier) <= @lost(:oil, earlier)
 }
+
+spec fn Ledger.gained(self, team: Team, since: Ledger) -> Int { @score(team) - since.score(team) }
+spec fn Ledger.lost(self, food: Food, since: Ledger) -> Int { since.left(food) - @left(food) }
 
 // Moves `wanted` bites of a food, or all that's left of it if that's less.
 pub fn Ledger.move(edit self, food: Food, fate: Fate, wanted: Bites) {
@@ -53,6 +64,13 @@ pub fn Ledger.move(edit self, food: Food, fate: Fate, wanted: Bites) {
   }
 
   claim @drifted == old @drifted + (if fate == :drifted { served } else { 0 })
+
+  // The bites come out of the food that was named, and only the scraps can gain any.
+  claim every other: Food {
+    taken = if other == food { served } else { 0 }
+    fallen = if other == :scraps and fate == :dropped { served } else { 0 }
+    @left(other) == (old self).left(other) - taken + fallen
+  }
 
   moved = min(wanted, @left(food))
   @foods[Int(food)] -= moved

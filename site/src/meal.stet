@@ -2,7 +2,7 @@
 import ./clock { Tick, full_time }
 import ./ecology { Route }
 import ./ledger { Ledger, whole_whale }
-import ./teams { Team }
+import ./teams { Food, Team }
 import ./whale { Whale }
 
 // All that there is to know about one moment. Each picture is drawn from one of these.
@@ -19,6 +19,7 @@ pub fn Instant.is_full_time(self) -> Bool { @tick == full_time }
 pub type Meal { pub readonly whale: Whale, pub readonly instants: List<Instant> }
   claim @instants.size == full_time + 1
   claim @instants[0].ledger.remaining() == whole_whale
+  claim @instants[0].ledger == @whale.untouched()
   claim every tick, instant in @instants { instant.tick == tick and instant.whale == @whale }
   claim every tick in 1..@instants.size {
     @instants[tick].ledger.follows(@instants[tick - 1].ledger)
@@ -68,6 +69,19 @@ pub fn Meal.at(self, tick: Tick) -> Instant {
   claim result.tick == tick and result.whale == @whale
 
   @instants[tick]
+}
+
+// Between any two instants of a meal, the carcass only dwindles. Scraps alone can pile up.
+pub proof fn only_dwindles(dinner: Meal, earlier: Tick, later: Tick) {
+  require earlier <= later
+
+  spec before = dinner.at(earlier).ledger
+  spec after = dinner.at(later).ledger
+  claim after.follows(before)
+  claim every food: Food { food == :scraps or after.left(food) <= before.left(food) }
+  claim after.remaining() <= before.remaining()
+
+  if earlier < later { only_dwindles(dinner, earlier, later - 1) }
 }
 
 pub fn Meal.winners(self) -> List<Team> { @at(full_time).ledger.leaders() }
