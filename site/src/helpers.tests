@@ -1,4 +1,17 @@
 import test_tabs { BrowserTab, css }
+import ./whale { Whale }
+
+// Whales from all over the sliders, including every corner.
+pub fn survey() -> List<Whale> {
+  var whales = List<Whale>()
+  for tonnes in 10..=150 by 28 {
+    for oiliness in 10..=80 by 14 {
+      for oxygen in 5..=100 by 19 { whales.push(Whale { tonnes, oiliness, oxygen }) }
+    }
+  }
+
+  whales
+}
 
 pub const time_slider = "Time since the whale landed"
 

@@ -4,6 +4,9 @@ import ./meal { Instant, Meal }
 import ./teams { Food, Team }
 import ./turns
 
+// A skeleton is in ruins from when half of its bone has gone, until all of it has.
+pub type Skeleton = standing | in_ruins | gone
+
 pub type Event =
   | touchdown(tonnes: Int)
   | first_bite(Team)
@@ -12,8 +15,8 @@ pub type Event =
   | finishes(Team)
   | last_diner(Team)
   | ribs_showing
-  | skeleton_crumbling
-  | half_time(is_skeleton_standing: Bool)
+  | skeleton_crumbling(has_oil: Bool)
+  | half_time(Skeleton)
   | last_decade(is_sold_out: Bool)
   | wins(Team)
   | dead_heat
@@ -44,7 +47,7 @@ fn changes(before: Instant, now: Instant) -> List<Event> {
   var events = List<Event>()
   if is_half_gone(now, :flesh) and not is_half_gone(before, :flesh) { events.push(:ribs_showing) }
   if is_half_gone(now, :bone) and not is_half_gone(before, :bone) {
-    events.push(:skeleton_crumbling)
+    events.push(:skeleton_crumbling(now.ledger.left(:oil) > 0))
   }
 
   (were_in, still_in) = (unfinished(before), unfinished(now))
@@ -65,11 +68,16 @@ fn milestone(now: Instant) -> Event? {
   weeks = clock.weeks_at(now.tick)
   if weeks % clock.weeks_in_a_year != 0 { return none }
   match weeks / clock.weeks_in_a_year {
-    25 => :half_time(not is_half_gone(now, :bone))
+    25 => :half_time(skeleton(now))
     40 => :last_decade(now.ledger.remaining() == 0)
     50 => if now.ledger.leaders() is [winner] { :wins(winner) } else { :dead_heat }
     else => none
   }
+}
+
+fn skeleton(now: Instant) -> Skeleton {
+  if now.ledger.left(:bone) == 0 { return :gone }
+  if is_half_gone(now, :bone) { :in_ruins } else { :standing }
 }
 
 fn is_half_gone(now: Instant, food: Food) -> Bool {

@@ -1,16 +1,6 @@
+import ./helpers { survey }
+
 const thirty_years = 288
-
-// Whales from all over the sliders, including every corner.
-fn survey() -> List<Whale> {
-  var whales = List<Whale>()
-  for tonnes in 10..=150 by 28 {
-    for oiliness in 10..=80 by 14 {
-      for oxygen in 5..=100 by 19 { whales.push(Whale { tonnes, oiliness, oxygen }) }
-    }
-  }
-
-  whales
-}
 
 test "every team wins alone, at most one slider away from the first whale" {
   expect Meal(Whale {}).winners() == [:borers]

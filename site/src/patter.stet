@@ -25,9 +25,11 @@ pub fn line(event: Event) -> Text {
     :last_diner(team) => "{team.nickname} alone. Last diner at the whale. Staff stacking chairs."
 
     :ribs_showing => "Half the flesh gone. Ribs showing. Crumbs everywhere."
-    :skeleton_crumbling => "Half the skeleton down. Oil leaking. That's the mats' lunch."
-    :half_time(true) => "Half time. Skeleton still standing. I smell sabotage. And sulfur."
-    :half_time(false) => "Half time. Skeleton in ruins. No oranges."
+    :skeleton_crumbling(true) => "Half the skeleton down. Oil leaking. That's the mats' lunch."
+    :skeleton_crumbling(false) => "Half the skeleton down. No oil to spill. Dry as a biscuit."
+    :half_time(:standing) => "Half time. Skeleton still standing. I smell sabotage. And sulfur."
+    :half_time(:in_ruins) => "Half time. Skeleton in ruins. No oranges."
+    :half_time(:gone) => "Half time. No skeleton. No oranges."
     :last_decade(true) => "Ten years to go. No whale. I'm paid by the decade."
     :last_decade(false) => "Ten years to go. Food on the table. Nobody blink. Nobody can."
 
