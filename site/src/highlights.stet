@@ -23,10 +23,54 @@ pub type Event =
 
 pub data Highlight { tick: Tick, event: Event }
 
+// What each event tells the audience about the instant at which it's called.
+spec fn is_true_of(event: Event, now: Instant) -> Bool {
+  (whole, fresh) = (now.ledger, now.whale.untouched())
+  weeks = clock.weeks_at(now.tick)
+  match event {
+    :touchdown(tonnes) => weeks == 0 and tonnes == now.whale.tonnes
+    :first_bite(team) => whole.score(team) > 0 and turns.mood(now, team) != :gasping
+    :breathless_start(team) => whole.score(team) > 0 and turns.mood(now, team) == :gasping
+    :takes_lead(team) => is_ahead(now, team)
+    :finishes(team) => whole.left(team.food) == 0 and turns.mood(now, team) == :finished
+    :last_diner(team) => every other: Team {
+      (turns.mood(now, other) == :finished) == (other != team)
+    }
+    :ribs_showing => whole.left(:flesh) * 2 <= fresh.left(:flesh)
+    :skeleton_crumbling(has_oil) =>
+      whole.left(:bone) * 2 <= fresh.left(:bone) and has_oil == (whole.left(:oil) > 0)
+    :half_time(:standing) => weeks == 25 * 52 and whole.left(:bone) * 2 > fresh.left(:bone)
+    :half_time(:in_ruins) => weeks == 25 * 52 and 0 < whole.left(:bone) * 2 <= fresh.left(:bone)
+    :half_time(:gone) => weeks == 25 * 52 and whole.left(:bone) == 0
+    :last_decade(is_sold_out) => weeks == 40 * 52 and is_sold_out == (whole.remaining() == 0)
+    :wins(team) => weeks == 50 * 52 and is_ahead(now, team)
+    :dead_heat => weeks == 50 * 52 and every team: Team { not is_ahead(now, team) }
+  }
+}
+
+spec fn is_ahead(now: Instant, team: Team) -> Bool {
+  every rival: Team {
+    rival == team or now.ledger.score(rival) < now.ledger.score(team)
+  }
+}
+
 pub fn find(dinner: Meal) -> List<Highlight> {
+  claim every told in result { is_true_of(told.event, dinner.at(told.tick)) }
+
+  // They're in order of time, from the touchdown to the result.
+  claim every i in 1..result.size { result[i - 1].tick <= result[i].tick }
+  claim result.size >= 2 and result[0].tick == 0 and result[0].event is :touchdown(_)
+  claim result[result.size - 1].event is :wins(_) | :dead_heat
+
   var found: List<Highlight> = [Highlight { tick: 0, event: :touchdown(dinner.whale.tonnes) }]
   var leader: Team? = none
   for tick in 1..=clock.full_time {
+    invariant every told in found {
+      told.tick < tick and is_true_of(told.event, dinner.at(told.tick))
+    }
+
+    invariant tick <= clock.full_time or found[found.size - 1].event is :wins(_) | :dead_heat
+
     now = dinner.at(tick)
     var events = changes(dinner.at(tick - 1), now)
 
@@ -44,6 +88,8 @@ pub fn find(dinner: Meal) -> List<Highlight> {
 }
 
 fn changes(before: Instant, now: Instant) -> List<Event> {
+  claim every event in result { is_true_of(event, now) }
+
   var events = List<Event>()
   if is_half_gone(now, :flesh) and not is_half_gone(before, :flesh) { events.push(:ribs_showing) }
   if is_half_gone(now, :bone) and not is_half_gone(before, :bone) {
@@ -65,6 +111,9 @@ fn changes(before: Instant, now: Instant) -> List<Event> {
 }
 
 fn milestone(now: Instant) -> Event? {
+  claim if result is some(event) { is_true_of(event, now) }
+  claim if now.is_full_time() { result is some(:wins(_) | :dead_heat) }
+
   weeks = clock.weeks_at(now.tick)
   if weeks % clock.weeks_in_a_year != 0 { return none }
   match weeks / clock.weeks_in_a_year {

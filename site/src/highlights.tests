@@ -1,3 +1,4 @@
+import ./helpers { survey }
 import ./whale { Whale }
 
 fn events(whale: Whale) -> List<Event> { find(Meal(whale)).map(highlight => highlight.event) }
@@ -31,4 +32,49 @@ test "only a change of lead can be told twice, and the last word is the result" 
 
   winners = Meal(whale).winners()
   expect told.last() == (if winners.size == 1 { Event.wins(winners[0]) } else { Event.dead_heat })
+}
+
+// The claims say that nothing false is called. This says that nothing is missed, or called late.
+test "news is called at the first instant at which it's true" {
+  for whale in survey() {
+    dinner = Meal(whale)
+    script = find(dinner)
+    fresh = whale.untouched()
+    expect ticks_of(script, event => event == :ribs_showing)
+      == first_tick(dinner, now => now.ledger.left(:flesh) <= fresh.left(:flesh) / 2)
+    expect ticks_of(script, event => event is :skeleton_crumbling(_))
+      == first_tick(dinner, now => now.ledger.left(:bone) <= fresh.left(:bone) / 2)
+    expect ticks_of(script, event => event is :last_diner(_))
+      == first_tick(dinner, now => Team.all.count(team => turns.mood(now, team) == :finished) == 3)
+    expect ticks_of(script, event => event is :takes_lead(_)) == changes_of_lead(dinner)
+    expect ticks_of(script, event => event is :half_time(_) | :last_decade(_)) == [268, 328]
+    for team in Team.all {
+      expect ticks_of(
+        script,
+        event => event == :first_bite(team) or event == :breathless_start(team),
+      ) == first_tick(dinner, now => now.ledger.score(team) > 0)
+      expect ticks_of(script, event => event == :finishes(team))
+        == first_tick(dinner, now => turns.mood(now, team) == :finished)
+    }
+  }
+}
+
+fn ticks_of(script: [Highlight], is_wanted: fn(Event) -> Bool) -> List<Tick> {
+  script.filter(told => is_wanted(told.event)).map(told => told.tick)
+}
+
+// The list is empty if the time never comes.
+fn first_tick(dinner: Meal, has_come: fn(Instant) -> Bool) -> List<Tick> {
+  now = dinner.instants.first_where(has_come) else return []
+  [now.tick]
+}
+
+fn changes_of_lead(dinner: Meal) -> List<Tick> {
+  led = dinner.instants.map(now => (now.tick, now.ledger.leaders())).filter(it => it.1.size == 1)
+  var ticks = List<Tick>()
+  for i in 1..led.size {
+    if led[i].1 != led[i - 1].1 { ticks.push(led[i].0) }
+  }
+
+  ticks
 }

@@ -87,6 +87,10 @@ pub fn Ledger.leaders(self) -> List<Team> {
     result.has(team) == (@score(team) > 0 and every rival: Team { @score(team) >= @score(rival) })
   }
 
+  claim every team: Team {
+    (result == [team]) == (every rival: Team { rival == team or @score(team) > @score(rival) })
+  }
+
   Team.all.filter(team => @score(team) > 0 and Team.all.all(rival => @score(rival) <= @score(team)))
 }
 
