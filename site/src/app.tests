@@ -1,10 +1,13 @@
 import test_tabs { BrowserTab, css, open_tab, wait }
 import ./helpers { When, drag_to, tenths, text_of, time_slider }
+import ./pictures { expect_one_instant }
 
 with test_tabs
 
-// The captions name the same time, and the carcass and the plates make one whale with the drift.
+// Each picture shows the instant that the controls ask for, the captions name the same time, and
+// the carcass and the plates make one whale with the drift.
 fn pictures_agree(tab: BrowserTab) -> Bool {
+  expect_one_instant(tab)
   time = text_of(tab, ".clock")
   drifted = tenths(tab, ".sum span b")[1]
   tab.texts(css(".caption .when")) == [time, time, time]

@@ -1,5 +1,5 @@
 import test_tabs { BrowserTab, css }
-import ./whale { Whale }
+import ./whale { Slider, Whale }
 
 // Whales from all over the sliders, including every corner.
 pub fn survey() -> List<Whale> {
@@ -26,6 +26,10 @@ pub table When | tick: Int {
 }
 
 pub fn drag_to(tab: BrowserTab, when: When) { tab.type(time_slider, "{when.tick}") }
+
+pub fn rig(tab: BrowserTab, whale: Whale) {
+  for slider in Slider.all { tab.type(slider.label, "{whale.setting(slider)}") }
+}
 
 // The text of the one element that matches.
 pub fn text_of(tab: BrowserTab, selector: Str) -> Text {

@@ -1,5 +1,7 @@
 import test_tabs { BrowserTab, css, open_tab }
-import ./helpers { drag_to, text_of }
+import ./helpers { drag_to, text_of, time_slider }
+import ./meal { Meal }
+import ./whale { Whale }
 
 with test_tabs
 
@@ -35,4 +37,22 @@ test "in thin oxygen the borers gasp, and the mats get past them" {
   tab.type("Oxygen in the water", "15")
   expect places(tab)[0] == "1. Mats"
   expect text_of(tab, ".team-borers .doing") == "Gasping"
+}
+
+test "the teams change places at the very step at which their order changes" {
+  set_time_limit(2m)
+  tab = open_tab("/")
+  tab.set_reduced_motion(true)
+  orders = Meal(Whale {}).instants.map(now => turns.queue(now))
+  for change in 1..orders.size {
+    if orders[change] == orders[change - 1] { continue }
+    for tick in [change - 1, change] {
+      tab.type(time_slider, "{tick}")
+      line = tab.bounding_box(css(".queue ul"))
+      parties = tab.bounding_boxes(css(".party"))
+      for place, team in orders[tick] {
+        expect (parties[Int(team)].x - line.x - line.width * F64(place) / 4.0).abs() < 0.5
+      }
+    }
+  }
 }

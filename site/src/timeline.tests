@@ -63,3 +63,13 @@ test "the track stacks the four scores and what remains, under what has drifted"
     expect points.contains(" 208,{top} ")
   }
 }
+
+test "the track is shaded from the clock's time to its end" {
+  tab = open_tab("/")
+  for when in [When.touchdown, :year_1, :year_30] {
+    drag_to(tab, when)
+    (track, shade) = (tab.bounding_box(css(".bands")), tab.bounding_box(css(".future")))
+    expect (shade.x - track.x - track.width * F64(when.tick) / 368.0).abs() < 0.5
+    expect (shade.x + shade.width - track.x - track.width).abs() < 0.5
+  }
+}

@@ -1,0 +1,104 @@
+// Reads each picture back, and compares it with the one instant that the controls ask for.
+import test_tabs { BrowserTab, css, open_tab }
+import ./clock { Tick, full_time }
+import ./helpers { rig, tenths, text_of, time_slider }
+import ./highlights
+import ./meal { Instant, Meal }
+import ./patter
+import ./teams { Food, Team }
+import ./turns
+import ./whale { Slider, Whale }
+
+with test_tabs
+
+pub fn expect_one_instant(tab: BrowserTab) {
+  dinner = Meal(Whale {
+    tonnes: position(tab, Slider.size.label),
+    oiliness: position(tab, Slider.oil.label),
+    oxygen: position(tab, Slider.oxygen.label),
+  })
+
+  now = dinner.at(position(tab, time_slider))
+  expect tab.texts(css(".when, .clock")) == List.filled(4, clock.describe(now.tick))
+  expect_carcass(tab, now)
+  expect_queue(tab, now)
+  expect_race(tab, now)
+  expect_timeline(tab, now)
+
+  latest =
+    highlights.find(dinner).last_where(told => told.tick <= now.tick) else panic("no touchdown")
+  expect text_of(tab, ".remark") == patter.line(latest.event)
+}
+
+fn position(tab: BrowserTab, slider: Str) -> Int {
+  tab.value(slider).to_int() else panic("{slider} isn't at a whole number")
+}
+
+fn expect_carcass(tab: BrowserTab, now: Instant) {
+  whole = now.ledger
+  expect tenths(tab, ".larder b") == Food.all.map(food => Int(whole.left(food)))
+  expect (tab.count(css(".flesh")) > 0) == (whole.left(:flesh) > 0)
+  expect (tab.count(css(".bone")) > 0) == (whole.left(:bone) > 0)
+  expect (tab.count(css(".sold-out")) > 0) == (whole.remaining() == 0)
+  expect tab.count(css(".crumb")) == whole.left(:scraps).ceil_div(3)
+  expect tab.count(css(".speck")) == whole.drifted / 5
+
+  full_crowds = [6.0, 11.0, 20.0, 16.0]
+  for i, team in Team.all {
+    seated = (now.crowd(team) * full_crowds[i]).round()
+    expect F64(tab.count(css(".diner-{team.name}"))) == match turns.mood(now, team) {
+      :waiting | :finished => 0.0
+      :eating => max(1.0, seated)
+      :gasping => seated
+    }
+  }
+}
+
+fn expect_queue(tab: BrowserTab, now: Instant) {
+  (tickets, doings) = (tab.texts(css(".party .name")), tab.texts(css(".party .doing")))
+  for place, team in turns.queue(now) {
+    party = ".party.team-{team.name}"
+    mood = turns.mood(now, team)
+    number = if mood == :finished { "" } else { "{place + 1}. " }
+    expect tickets[Int(team)] == "{number}{team.nickname}"
+    expect doings[Int(team)].replace(",", "").lower_ascii()
+      == if mood == :eating { "{turns.kilograms_a_year(now, team)} kg a year" } else { mood.name }
+    expect tab.count(css("{party} .mood-{mood.name}")) == 1
+    expect F64(tab.count(css("{party} .supporter"))) == min(5.0, (now.crowd(team) * 6.0).round())
+  }
+
+  expect (text_of(tab, ".door") == "Open") == (now.ledger.remaining() > 0)
+}
+
+fn expect_race(tab: BrowserTab, now: Instant) {
+  scores = Team.all.map(team => Int(now.ledger.score(team)))
+  expect tenths(tab, ".score") == scores
+  expect Team.all.map(team => tab.count(css(".team-{team.name} .plate")))
+    == scores.map(score => score.ceil_div(10))
+  expect tab.texts(css(".lane:has(.leading) .name"))
+    == now.ledger.leaders().map(team => "{team.nickname}")
+}
+
+fn expect_timeline(tab: BrowserTab, now: Instant) {
+  whole = now.ledger
+  expect tenths(tab, ".sum span b") == [whole.eaten(), whole.drifted, whole.remaining()]
+}
+
+// The queue's order seldom changes, so only a visit to every step is sure to find it a step late.
+test "every picture keeps up with the clock at each step of a meal" {
+  set_time_limit(2m)
+  (from, to) = each((0, 92), (92, 184), (184, 276), (276, full_time))
+  tab = open_tab("/")
+  for tick in from..=to {
+    tab.type(time_slider, "{tick}")
+    expect position(tab, time_slider) == tick
+    expect_one_instant(tab)
+  }
+}
+
+test "every picture follows a change of whale, at any time" (whale: Whale, tick: Tick) {
+  tab = open_tab("/")
+  tab.type(time_slider, "{tick}")
+  rig(tab, whale)
+  expect_one_instant(tab)
+}
