@@ -2,17 +2,14 @@
 import ./creatures { Mascot }
 import ./ledger { Bites, change, percent }
 import ./meal { Instant, Meal }
+import ./stacks
 import ./teams { Team }
 import ./clock { Tick, full_time }
 
 const bites_on_a_plate = 10
 
-// The picture has room for this many bites, and zooms out for a stack that grows taller.
-const least_room = 230
-
 pub view Race(now: Instant, previous: Meal?, backed: Team) {
-  live tallest_outline = previous.map(attempt => tallest(attempt.at(full_time))) else 0
-  live room = max(least_room, max(tallest(now), @tallest_outline))
+  live room = stacks.room(now, previous)
 
   <section class="race panel" aria-label="The race">
     <header class="caption">
@@ -33,10 +30,6 @@ pub view Race(now: Instant, previous: Meal?, backed: Team) {
       }
     </p>
   </section>
-}
-
-fn tallest(now: Instant) -> Int {
-  Team.all.map(team => Int(now.ledger.score(team))).max() else 0
 }
 
 view Lane(team: Team, now: Instant, previous: Meal?, room: Int, is_backed: Bool) {

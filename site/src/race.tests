@@ -1,5 +1,5 @@
 import test_tabs { BrowserTab, css, open_tab, wait }
-import ./helpers { drag_to, tenths }
+import ./helpers { drag_to, tenths, time_slider }
 
 with test_tabs
 
@@ -91,4 +91,39 @@ test "stacks are drawn to scale, fit the picture, and carry their riders" {
     expect (plates[plates.size - 1].y - top).abs() < 0.5
     expect (rider.y + rider.height - top).abs() < 0.5
   }
+}
+
+// Each team's shape stands on the floor of its lane, and is as tall as its share of `room`.
+fn expect_standing(tab: BrowserTab, shape: Str, scores: [Int], room: Int) {
+  boxes = tab.bounding_boxes(css(shape))
+  for i, column in tab.bounding_boxes(css(".column")) {
+    floor = column.y + column.height
+    expect (boxes[i].y + boxes[i].height - floor).abs() < 0.5
+    expect (boxes[i].height - column.height * F64(scores[i]) / F64(room)).abs() < 0.5
+  }
+}
+
+test "outlines stand on the floor, and the race makes room for one that's taller than any stack" {
+  tab = open_tab("/")
+  tab.type("Oil in the bones", "10")
+  drag_to(tab, :year_10)
+  at_ten_years = tenths(tab, ".score")
+  tab.type("Oil in the bones", "50")
+  expect_standing(tab, ".target", [199, 200, 403, 26], 403)
+  expect_standing(tab, ".outline", at_ten_years, 403)
+
+  // Today's stacks shrink to the same scale.
+  column = tab.bounding_box(css(".team-borers .column"))
+  plates = tab.bounding_boxes(css(".team-borers .plate"))
+  expect (plates[plates.size - 1].y - column.y - column.height * (1.0 - 111.0 / 403.0)).abs() < 0.5
+}
+
+test "an outline and its gap are those of the very step that's on show" {
+  tab = open_tab("/")
+  tab.type(time_slider, each("20", "90", "150", "230"))
+  before = tenths(tab, ".score")
+  tab.type("Whale size", "15")
+  after = tenths(tab, ".score")
+  expect heights(tab, ".outline") == before.map(score => some(score))
+  expect tab.texts(css(".change")) == List.filled_by(4, i => change(before[i], after[i]))
 }

@@ -1,0 +1,38 @@
+// The scale of the race.
+import ./clock { Tick, full_time }
+import ./meal { Instant, Meal }
+import ./teams { Team }
+
+// The picture has room for this many bites, and zooms out for a stack that grows taller.
+const least_room = 230
+
+// How many bites tall the picture is.
+pub fn room(now: Instant, previous: Meal?) -> Int {
+  // Every stack fits, and so does every outline, wherever the clock is dragged to.
+  claim result >= least_room and every team: Team { now.ledger.score(team) <= result }
+  claim if previous is some(attempt) {
+    every tick: Tick {
+      every team: Team { attempt.at(tick).ledger.score(team) <= result }
+    }
+  }
+
+  // It zooms out no further than it has to.
+  claim result == least_room or any team: Team {
+    now.ledger.score(team) == result
+      or (previous is some(attempt) and attempt.at(full_time).ledger.score(team) == result)
+  }
+
+  today = max(least_room, tallest(now))
+  attempt = previous else return today
+  prove every tick: Tick {
+    attempt.at(full_time).ledger.follows(attempt.at(tick).ledger)
+  } by {
+    meal.only_dwindles(attempt, tick, full_time)
+  }
+
+  max(today, tallest(attempt.at(full_time)))
+}
+
+fn tallest(now: Instant) -> Int {
+  Team.all.map(team => Int(now.ledger.score(team))).max() else 0
+}
