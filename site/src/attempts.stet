@@ -11,9 +11,15 @@ pub fn Attempts.new() -> Attempts {
   Attempts { latest: none, earlier: none }
 }
 
+// Whether `played` is the attempt for every other whale to beat.
+pub spec fn Attempts.is_latest(self, played: Whale) -> Bool {
+  every next: Whale { next == played or @previous(next) == played }
+}
+
 pub fn Attempts.record(edit self, played: Whale) {
-  // It's now the attempt for every other whale to beat, and playing it keeps its own outline.
-  claim every next: Whale { next == played or @previous(next) == played }
+  claim @is_latest(played)
+
+  // Playing a whale keeps its own outline.
   claim @previous(played) == old @previous(played)
 
   if @latest == played { return }

@@ -22,17 +22,25 @@ pub live now = @dinner.at(@tick)
 
 pub fn back(team: Team) { @backed = team }
 
-pub fn adjust(slider: Slider, setting: Int) { @whale = @whale.adjusted(slider, setting) }
+pub fn adjust(slider: Slider, setting: Int) {
+  claim identical(@played, old @played)
+
+  @whale = @whale.adjusted(slider, setting)
+}
 
 pub fn serve(chosen: Whale) { @whale = chosen }
 
 pub fn scrub(to: Tick) {
+  claim @played.is_latest(@whale)
+
   @is_playing = false
   @tick = to
   @played.record(@whale)
 }
 
 pub fn play_or_pause() {
+  claim @played.is_latest(@whale)
+
   if @tick == full_time { @tick = 0 }
   @is_playing = not @is_playing
   @played.record(@whale)

@@ -1,0 +1,70 @@
+import test_tabs { BrowserTab, css, open_tab, wait }
+import ./helpers { When, drag_to, time_slider }
+
+with test_tabs
+
+// These tests only move the size slider, so its ring tells which whale is the previous attempt.
+fn previous_tonnes(tab: BrowserTab) -> Int? {
+  expect tab.count(css(".outline")) == 4 * tab.count(css(".ring"))
+  if tab.count(css(".ring")) == 0 { return none }
+  ["It", "was", tonnes, "tonnes"] = tab.name_of(css(".ring")).words().list() else panic("odd ring")
+  tonnes.to_int()
+}
+
+test "pressing Play records an attempt" {
+  tab = open_tab("/")
+  tab.click("Play")
+  tab.type("Whale size", "30")
+  expect previous_tonnes(tab) == 60
+}
+
+test "pressing Pause records the whale that was rigged during play" {
+  tab = open_tab("/")
+  tab.click("Play")
+  tab.type("Whale size", "100")
+  tab.click("Pause")
+  expect previous_tonnes(tab) == 60
+  tab.type("Whale size", "30")
+  expect previous_tonnes(tab) == 100
+}
+
+test "backing a team, or having the coach rig the whale, records no attempt" {
+  tab = open_tab("/")
+  tab.click("Hagfish")
+  tab.click("Stuck? Ask the coach")
+  tab.click("Rig it for me")
+  tab.type("Whale size", "30")
+  expect tab.count(css(".outline, .ring")) == 0
+}
+
+// With only three whales, a session often comes back to one that it has played.
+table Catch | tonnes: Int {
+  small     | 30
+  first     | 60
+  large     | 100
+}
+
+type Step = resize(Catch) | press_button | drag(When)
+type Steps = List<Step> where it.size <= 10
+
+test "the previous attempt is the last other whale on which the clock was run" (steps: Steps) {
+  tab = open_tab("/")
+  var tonnes = 60, history = List<Int>()
+  for step in steps {
+    match step {
+      :resize(size) => {
+        tonnes = size.tonnes
+        tab.type("Whale size", "{tonnes}")
+      }
+      :press_button => tab.click(css(".play"))
+      :drag(when) => {
+        // A slider says nothing when it's set to where it already is.
+        tab.type(time_slider, "1")
+        drag_to(tab, when)
+      }
+    }
+
+    if step is not :resize(_) { history.push(tonnes) }
+    expect previous_tonnes(tab) == history.last_where(other => other != tonnes)
+  }
+}
