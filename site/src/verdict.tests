@@ -1,5 +1,5 @@
-import test_tabs { css, open_tab }
-import ./helpers { drag_to, text_of }
+import test_tabs { css, open_tab, wait }
+import ./helpers { drag_to, text_of, time_slider }
 
 test "the verdict waits for full time, and then follows the sliders" with test_tabs {
   tab = open_tab("/")
@@ -34,4 +34,31 @@ test "a dead heat names both teams, and earns no trophy" with test_tabs {
   expect text_of(tab, ".headline") == "Dead heat: hagfish and bristles"
   expect text_of(tab, ".detail") == "Your hagfish ate 19.9%. A nudge of a slider could settle it."
   expect tab.count(css(".leading")) == 2 and tab.count(css(".trophy")) == 0
+}
+
+test "backing the winner after the result earns its trophy, which is all that a reload keeps"
+    with test_tabs {
+  tab = open_tab("/")
+  tab.type("Whale size", "15")
+  drag_to(tab, :year_50)
+  expect tab.count(css(".trophy")) == 0
+  tab.click("Hagfish")
+  expect text_of(tab, ".headline") == "Your hagfish win!"
+  tab.reload()
+  expect tab.texts(css(".choice:has(.trophy) b")) == ["Hagfish"]
+  expect tab.texts(css(".reading")) == ["60 tonnes", "50%", "90%"]
+  expect text_of(tab, ".clock") == "Touchdown" and tab.count(css(".outline")) == 0
+}
+
+test "two tabs that play at the same time keep each other's trophies" with test_tabs {
+  (first, second) = (open_tab("/"), open_tab("/"))
+  first.click("Bone-boring worms")
+  second.type("Oxygen in the water", "15")
+  for tab in [first, second] { tab.type(time_slider, "366") }
+  for tab in [first, second] { tab.click("Play") }
+  wait(1s)
+  first.reload()
+  for tab in [first, second] {
+    expect tab.texts(css(".choice:has(.trophy) b")) == ["Bone-boring worms", "Bacterial mats"]
+  }
 }
