@@ -103,6 +103,16 @@ test "every remark in the survey is true when it's made" {
   for whale in survey() { expect objections(whale) == [] }
 }
 
+// The hagfish lead from the first bite, and no whale lets them win that lead back.
+test "the survey hears every team win, and all but the hagfish take the lead" {
+  heard = survey().flat_map(whale => highlights.find(Meal(whale)).map(told => told.event))
+  expect heard.has(:dead_heat) and Team.all.all(team => heard.has(:wins(team)))
+  expect Team.all.all(team => team == :hagfish or heard.has(:takes_lead(team)))
+
+  dinner = Meal(Whale {})
+  expect objection(line(:takes_lead(:hagfish)), dinner.at(0), dinner.at(52)) is none
+}
+
 test "every remark about any whale is true when it's made" (whale: Whale) {
   expect objections(whale) == []
 }
