@@ -43,6 +43,14 @@ fn expect_carcass(tab: BrowserTab, now: Instant) {
   expect tab.count(css(".crumb")) == whole.left(:scraps).ceil_div(3)
   expect tab.count(css(".speck")) == whole.drifted / 5
 
+  // A rib's gold core would be 8 units wide if the skeleton were all oil.
+  if tab.count(css(".rib")) > 0 {
+    width = tab.attribute(css(".rib:first-of-type :last-child"), "stroke-width") else ""
+    core = width.to_float() else panic("a rib has no core")
+    oil = F64(whole.left(:oil))
+    expect (core / 8.0 - oil / (oil + F64(whole.left(:bone)))).abs() < 0.0051
+  }
+
   full_crowds = [6.0, 11.0, 20.0, 16.0]
   for i, team in Team.all {
     seated = (now.crowd(team) * full_crowds[i]).round()
