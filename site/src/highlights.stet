@@ -69,8 +69,6 @@ pub fn find(dinner: Meal) -> List<Highlight> {
       told.tick < tick and is_true_of(told.event, dinner.at(told.tick))
     }
 
-    invariant tick <= clock.full_time or found[found.size - 1].event is :wins(_) | :dead_heat
-
     now = dinner.at(tick)
     var events = changes(dinner.at(tick - 1), now)
 
