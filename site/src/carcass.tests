@@ -1,5 +1,6 @@
 import test_tabs { css, open_tab }
-import ./helpers { drag_to, tenths }
+import ./helpers { drag_to, rig, tenths }
+import ./whale { Whale }
 
 with test_tabs
 
@@ -32,6 +33,14 @@ test "thin oxygen leaves the skeleton standing, with mats all round it" {
   drag_to(tab, :year_30)
   expect tab.count(css(".rib")) == 8 and tab.count(css(".bubble")) == 3
   expect tab.count(css(".diner-mats")) == 7 and tab.count(css(".diner-borers")) == 0
+}
+
+test "borers who pile up plates while they gasp can be seen on the carcass" {
+  tab = open_tab("/")
+  rig(tab, Whale { tonnes: 10, oiliness: 24, oxygen: 16 })
+  drag_to(tab, :year_50)
+  expect tab.count(css(".team-borers .plate")) == 9
+  expect tab.count(css(".diner-borers")) == 1
 }
 
 test "the whale grows with its size, and turns gold with its oil" {
