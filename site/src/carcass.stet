@@ -119,8 +119,10 @@ table seating(team: Team) -> Seating {
   :mats     => Seating { seats: 16.0, size: 0.7, across: (20.0, 430.0), down: (172.0, 186.0) }
 }
 
-// A team is at the carcass whenever the queue says that it's eating, and never before or after.
 fn headcount(now: Instant, team: Team) -> Int {
+  // A team is at the carcass from its first plate in the race until the queue shows it as finished.
+  claim (result > 0) == (now.ledger.score(team) > 0 and turns.mood(now, team) != :finished)
+
   seated = (now.crowd(team) * seating(team).seats).round().to_int_clamped()
   match turns.mood(now, team) {
     :waiting | :finished => 0
