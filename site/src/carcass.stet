@@ -123,12 +123,8 @@ fn headcount(now: Instant, team: Team) -> Int {
   // A team is at the carcass from its first plate in the race until the queue shows it as finished.
   claim (result > 0) == (now.ledger.score(team) > 0 and turns.mood(now, team) != :finished)
 
-  seated = (now.crowd(team) * seating(team).seats).round().to_int_clamped()
-  match turns.mood(now, team) {
-    :waiting | :finished => 0
-    :eating => max(1, seated)
-    :gasping => seated
-  }
+  if now.ledger.score(team) == 0 or turns.mood(now, team) == :finished { return 0 }
+  max(1, (now.crowd(team) * seating(team).seats).round().to_int_clamped())
 }
 
 view Crowd(team: Team, count: Int, flesh_left: F64) {

@@ -32,7 +32,7 @@ test "thin oxygen leaves the skeleton standing, with mats all round it" {
   tab.type("Oxygen in the water", "15")
   drag_to(tab, :year_30)
   expect tab.count(css(".rib")) == 8 and tab.count(css(".bubble")) == 3
-  expect tab.count(css(".diner-mats")) == 7 and tab.count(css(".diner-borers")) == 0
+  expect tab.count(css(".diner-mats")) == 7 and tab.count(css(".diner-borers")) == 1
 }
 
 test "borers who pile up plates while they gasp can be seen on the carcass" {

@@ -56,8 +56,8 @@ fn expect_carcass(tab: BrowserTab, now: Instant) {
     seated = (now.crowd(team) * full_crowds[i]).round()
     expect F64(tab.count(css(".diner-{team.name}"))) == match turns.mood(now, team) {
       :waiting | :finished => 0.0
-      :eating => max(1.0, seated)
-      :gasping => seated
+      :gasping if whole.score(team) == 0 => 0.0
+      :eating | :gasping => max(1.0, seated)
     }
   }
 }
