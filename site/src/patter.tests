@@ -124,3 +124,10 @@ test "she doesn't say that oil is leaking from a skeleton that's dry" {
 test "she doesn't say that a skeleton is in ruins once it has gone" {
   expect objections(Whale { tonnes: 10, oiliness: 10, oxygen: 45 }) == []
 }
+
+test "she doesn't call borers who never get a bite the last diner" {
+  dinner = Meal(Whale { tonnes: 26, oiliness: 80, oxygen: 6 })
+  expect dinner.at(clock.full_time).ledger.score(:borers) == 0
+  remarks = highlights.find(dinner).map(told => line(told.event))
+  expect remarks.filter(remark => remark == line(:last_diner(:borers))) == []
+}
