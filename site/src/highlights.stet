@@ -33,9 +33,8 @@ spec fn is_true_of(event: Event, now: Instant) -> Bool {
     :breathless_start(team) => whole.score(team) > 0 and turns.mood(now, team) == :gasping
     :takes_lead(team) => is_ahead(now, team)
     :finishes(team) => whole.left(team.food) == 0 and turns.mood(now, team) == :finished
-    :last_diner(team) => every other: Team {
-      (turns.mood(now, other) == :finished) == (other != team)
-    }
+    :last_diner(team) => whole.score(team) > 0
+      and every other: Team { (turns.mood(now, other) == :finished) == (other != team) }
     :ribs_showing => whole.left(:flesh) * 2 <= fresh.left(:flesh)
     :skeleton_crumbling(has_oil) =>
       whole.left(:bone) * 2 <= fresh.left(:bone) and has_oil == (whole.left(:oil) > 0)

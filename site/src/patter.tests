@@ -56,7 +56,7 @@ fn judge_team(team: Team, rest: Str, before: Instant, now: Instant) -> Bool? {
     "in front" | "lead" | "hit the front" => is_ahead and before.ledger.leaders() != [team]
     "out" | "put their feet up" | "stop" => not still_in.has(team)
     "have eaten their own house" => score > 0 and not still_in.has(team)
-    "alone" => still_in == [team]
+    "alone" => score > 0 and still_in == [team]
     "win" | "take it" => is_ahead and now.is_full_time()
     "robbed, for me" => not is_ahead
     "did the carving" => score > 0 and team.food == :flesh
