@@ -103,7 +103,11 @@ fn changes(before: Instant, now: Instant) -> List<Event> {
     if not still_in.has(team) { events.push(:finishes(team)) }
   }
 
-  if were_in.size > 1 and still_in is [last] { events.push(:last_diner(last)) }
+  // A team that's left alone before its first bite isn't a diner until it has had one.
+  if still_in is [last] and now.ledger.score(last) > 0 {
+    if were_in.size > 1 or before.ledger.score(last) == 0 { events.push(:last_diner(last)) }
+  }
+
   events
 }
 

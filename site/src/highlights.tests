@@ -24,6 +24,13 @@ test "a skeleton can crumble after its oil has gone, or be gone by half time" {
   expect events(Whale { tonnes: 10, oiliness: 10, oxygen: 45 }).has(:half_time(:gone))
 }
 
+test "a team that's left alone before its first bite is the last diner once it has had one" {
+  told = events(Whale { tonnes: 10, oiliness: 66, oxygen: 5 })
+  expect told.filter(
+    event => event is :finishes(:mats) | :breathless_start(:borers) | :last_diner(_)
+  ) == [:finishes(:mats), :breathless_start(:borers), :last_diner(:borers)]
+}
+
 test "only a change of lead can be told twice, and the last word is the result" (whale: Whale) {
   told = events(whale)
   for event in told {
@@ -45,7 +52,7 @@ test "news is called at the first instant at which it's true" {
     expect ticks_of(script, event => event is :skeleton_crumbling(_))
       == first_tick(dinner, now => now.ledger.left(:bone) <= fresh.left(:bone) / 2)
     expect ticks_of(script, event => event is :last_diner(_))
-      == first_tick(dinner, now => Team.all.count(team => turns.mood(now, team) == :finished) == 3)
+      == first_tick(dinner, is_one_diner_left)
     expect ticks_of(script, event => event is :takes_lead(_)) == changes_of_lead(dinner)
     expect ticks_of(script, event => event is :half_time(_) | :last_decade(_)) == [268, 328]
     for team in Team.all {
@@ -57,6 +64,11 @@ test "news is called at the first instant at which it's true" {
         == first_tick(dinner, now => turns.mood(now, team) == :finished)
     }
   }
+}
+
+fn is_one_diner_left(now: Instant) -> Bool {
+  still_in = Team.all.filter(team => turns.mood(now, team) != :finished)
+  still_in.size == 1 and now.ledger.score(still_in[0]) > 0
 }
 
 fn ticks_of(script: [Highlight], is_wanted: fn(Event) -> Bool) -> List<Tick> {
