@@ -1,5 +1,5 @@
 import test_tabs { css, open_tab }
-import ./helpers { drag_to, text_of }
+import ./helpers { drag_to, text_of, time_slider }
 
 test "the commentary follows the clock both ways, and follows the sliders" with test_tabs {
   tab = open_tab("/")
@@ -11,4 +11,11 @@ test "the commentary follows the clock both ways, and follows the sliders" with 
   drag_to(tab, :touchdown)
   expect text_of(tab, ".remark") == "Whale down. 15 tonnes. A snack. Hagfish weather!"
   expect tab.count(css(".earlier")) == 0
+}
+
+test "an old remark isn't passed off as news" with test_tabs {
+  tab = open_tab("/")
+  tab.type(time_slider, "364")
+  expect text_of(tab, ".clock") == "49 years"
+  expect text_of(tab, ".remark") == "40 years: Ten years to go. No whale. I'm paid by the decade."
 }
