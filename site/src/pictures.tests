@@ -24,10 +24,14 @@ pub fn expect_one_instant(tab: BrowserTab) {
   expect_queue(tab, now)
   expect_race(tab, now)
   expect_timeline(tab, now)
+  expect_commentary(tab, dinner, now)
+}
 
-  latest =
-    highlights.find(dinner).last_where(told => told.tick <= now.tick) else panic("no touchdown")
-  expect text_of(tab, ".remark") == patter.line(latest.event)
+// A remark is only known to be true when it's made, so each one on show has to say when that was.
+fn expect_commentary(tab: BrowserTab, dinner: Meal, now: Instant) {
+  so_far = highlights.find(dinner).filter(told => told.tick <= now.tick).reversed()
+  dated = so_far.map(told => "{clock.describe(told.tick)}: {patter.line(told.event)}")
+  expect tab.texts(css(".remark, .earlier")) == dated[..min(2, dated.size)]
 }
 
 fn position(tab: BrowserTab, slider: Str) -> Int {
