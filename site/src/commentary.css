@@ -15,6 +15,7 @@ header p, .earlier { color: var(--mist); font-size: 0.8rem; line-height: 1.3 }
   color: var(--ink);
   font: italic 700 1.2rem/1.15 var(--serif);
 }
+.remark b { color: var(--faded-ink); font: 600 0.75rem/1 var(--font-sans) }
 .remark::before {
   content: "";
   position: absolute;

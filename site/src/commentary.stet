@@ -1,6 +1,6 @@
 // The commentary box, which shows the latest remark and the one before it.
 import ./clock
-import ./highlights
+import ./highlights { Highlight }
 import ./meal { Instant, Meal }
 import ./patter
 
@@ -16,11 +16,16 @@ pub view Commentary(dinner: Meal, now: Instant) {
         <p>"Impartial, apart from hagfish"</p>
       </div>
     </header>
-    <p class="remark">{patter.line(@so_far[0].event)}</p>
+    <p class="remark"><Remark told={@so_far[0]}/></p>
     if @so_far.get(1) is some(earlier) {
-      <p class="earlier"><b>"{clock.describe(earlier.tick)}: "</b>{patter.line(earlier.event)}</p>
+      <p class="earlier"><Remark told={earlier}/></p>
     }
   </section>
+}
+
+// A remark can stay up for years, so it says when it was made.
+view Remark(told: Highlight) {
+  <span><b>"{clock.describe(told.tick)}: "</b>{patter.line(told.event)}</span>
 }
 
 view Anglerfish() {

@@ -4,12 +4,13 @@ import ./helpers { drag_to, text_of, time_slider }
 test "the commentary follows the clock both ways, and follows the sliders" with test_tabs {
   tab = open_tab("/")
   drag_to(tab, :year_50)
-  expect text_of(tab, ".remark") == "Full time. Borers take it. Hagfish robbed, for me."
+  expect text_of(tab, ".remark") == "50 years: Full time. Borers take it. Hagfish robbed, for me."
   expect text_of(tab, ".earlier") == "40 years: Ten years to go. No whale. I'm paid by the decade."
   tab.type("Whale size", "15")
-  expect text_of(tab, ".remark") == "Hagfish win! My beautiful slimy darlings! Impartially!"
+  expect text_of(tab, ".remark")
+    == "50 years: Hagfish win! My beautiful slimy darlings! Impartially!"
   drag_to(tab, :touchdown)
-  expect text_of(tab, ".remark") == "Whale down. 15 tonnes. A snack. Hagfish weather!"
+  expect text_of(tab, ".remark") == "Touchdown: Whale down. 15 tonnes. A snack. Hagfish weather!"
   expect tab.count(css(".earlier")) == 0
 }
 
