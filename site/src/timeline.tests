@@ -73,3 +73,11 @@ test "the track is shaded from the clock's time to its end" {
     expect (shade.x + shade.width - track.x - track.width).abs() < 0.5
   }
 }
+
+test "a long time on the clock doesn't push the track off a small phone" {
+  tab = open_tab("/")
+  tab.resize(320, 640)
+  tab.type(time_slider, "367")
+  track = tab.bounding_box(time_slider)
+  expect track.x >= 0.0 and track.x + track.width <= 320.0
+}
