@@ -1,0 +1,64 @@
+// Measures the page in Chromium, on screens from a small phone to a desktop.
+import test_tabs { BoundingBox, BrowserTab, css, open_tab }
+import ./helpers { rig, time_slider }
+import ./whale { Whale }
+
+with test_tabs
+
+// Each layout is here at its narrowest.
+const screens: List<(Int, Int)> = [
+  (320, 640), (360, 740), (667, 375), (721, 900), (1061, 700), (1201, 771), (1600, 900),
+]
+
+fn open_on(screen: (Int, Int)) -> BrowserTab {
+  tab = open_tab("/")
+  tab.set_reduced_motion(true)
+  tab.resize(screen.0, screen.1)
+  tab
+}
+
+table Panel  | parts: Str {
+  carcass    | "h2, .when, li"
+  queue      | "h2, .when, .name, .doing"
+  race       | "h2, .when, .score, .name, .change, .key"
+  commentary | "h2, p"
+  timeline   | ".play, .clock, .sum, .track, .marks span"
+  verdict    | ".headline, .detail"
+}
+
+fn is_inside(inner: BoundingBox, outer: BoundingBox) -> Bool {
+  outer.x <= inner.x
+    and inner.x + inner.width <= outer.x + outer.width
+    and outer.y <= inner.y
+    and inner.y + inner.height <= outer.y + outer.height
+}
+
+fn expect_legible(tab: BrowserTab, panel: Panel) {
+  parts = css(".{panel.name} :is({panel.parts})")
+  frame = tab.bounding_box(css(".{panel.name}"))
+  boxes = tab.bounding_boxes(parts)
+  for i, box in boxes {
+    expect is_inside(box, frame)
+    expect boxes[..i].filter(other => other.overlaps(box)) == []
+  }
+}
+
+test "no words or figures are cut off or run together, on any screen" {
+  set_time_limit(2m)
+  tab = open_on(screens[each(0..screens.size)])
+
+  // The first whale is left as an outline. The others have the longest speeds, times and remarks.
+  tab.type(time_slider, "1")
+  for whale in [
+    Whale { tonnes: 150, oiliness: 10, oxygen: 100 },
+    Whale { tonnes: 40, oxygen: 15 },
+  ] {
+    rig(tab, whale)
+    for tick in [0, 70, 100, 207, 268, 327, 367, 368] {
+      tab.type(time_slider, "{tick}")
+      for panel in Panel.all {
+        if panel != :verdict or tick == 368 { expect_legible(tab, panel) }
+      }
+    }
+  }
+}
