@@ -66,3 +66,8 @@ svg { width: 100%; height: 100%; overflow: visible }
 @media (max-width: 720px) {
   .larder { font-size: 0.7rem }
 }
+
+/* Here the figures can take two lines, which mustn't cover the bristle worms. */
+@media (max-width: 359px) {
+  .scene { bottom: 2.7rem }
+}

@@ -31,3 +31,8 @@ header p, .earlier { color: var(--mist); font-size: 0.8rem; line-height: 1.3 }
   .remark::before { left: 28px }
   .earlier { display: none }
 }
+
+/* There's always room for three lines, so that a long remark doesn't nudge the sliders below it. */
+@media (max-width: 720px) {
+  .remark { min-height: 4.5rem }
+}

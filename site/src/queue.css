@@ -45,3 +45,10 @@ text { fill: var(--cream); font: italic 700 18px var(--serif); text-anchor: midd
 @media (max-width: 1200px) {
   .party { font-size: 0.75rem }
 }
+
+/* On a narrow phone, a speed needs two lines to stay in its own place. */
+@media (max-width: 400px) {
+  .queue { --sidewalk: 3.3rem }
+  .name { padding: 0 0.25em }
+  .doing { max-width: 90%; text-align: center; white-space: normal }
+}

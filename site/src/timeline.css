@@ -87,7 +87,8 @@ input::-moz-range-thumb {
 }
 
 @media (max-width: 720px) {
-  .timeline { padding-top: 8px; background: var(--abyss); box-shadow: none }
+  .timeline { grid-template-columns: auto minmax(0, 1fr); padding-top: 8px; background: var(--abyss); box-shadow: none }
+  .clock { font-size: min(1.45rem, 5.5vw) }
   .track { height: 46px; margin-top: 4px }
   .sum { grid-area: 4 / 1 / auto / -1; font-size: 0.75rem; text-align: center }
 }
