@@ -12,3 +12,12 @@ test "pressing a ring takes its slider back to the previous attempt" with test_t
   tab.pointer_up()
   expect tab.value("Oil in the bones") == "50" and tab.count(css(".ring")) == 0
 }
+
+test "the oxygen slider isn't under the timeline when Tab reaches it" with test_tabs {
+  tab = open_tab("/")
+  tab.set_reduced_motion(true)
+  tab.resize(667, 375)
+  for _ in 0..4 { tab.press("tab") }
+  expect tab.is_focused("Oxygen in the water")
+  expect not tab.bounding_box("Oxygen in the water").overlaps(tab.bounding_box(css(".timeline")))
+}
