@@ -62,3 +62,22 @@ test "no words or figures are cut off or run together, on any screen" {
     }
   }
 }
+
+test "Tab reaches every control, and brings it into sight, on any screen" {
+  set_time_limit(2m)
+  (width, height) = screens[each(0..screens.size)]
+  tab = open_on((width, height))
+  window = BoundingBox { x: 0.0, y: 0.0, width: F64(width), height: F64(height) }
+  menu: List<Text> = [
+    "Bacterial mats", "Whale size", "Oil in the bones", "Oxygen in the water",
+    "Stuck? Ask the coach", "Rig it for me",
+  ]
+  for control in menu + ["Play", time_slider] {
+    tab.press("tab")
+    expect tab.is_focused(control)
+    box = tab.bounding_box(control)
+    expect is_inside(box, window)
+    expect box.overlaps(tab.bounding_box(css(".timeline"))) == not menu.has(control)
+    if control == "Stuck? Ask the coach" { tab.press("enter") }
+  }
+}
