@@ -45,6 +45,9 @@ h2 { font-size: 0.75rem; font-weight: 700; letter-spacing: 0.12em; text-transfor
 
 @media (max-width: 720px) {
   .panel { border-radius: 0 }
+
+  /* The timeline covers the foot of the window, so a control that gets the focus has to clear it. */
+  .menu :is(input, summary, button) { scroll-margin-bottom: 10rem }
 }
 
 @media (min-width: 1600px) and (min-height: 900px) {

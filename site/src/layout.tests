@@ -81,3 +81,11 @@ test "Tab reaches every control, and brings it into sight, on any screen" {
     if control == "Stuck? Ask the coach" { tab.press("enter") }
   }
 }
+
+test "using a phone's timeline doesn't scroll the pictures away" {
+  tab = open_on((360, 740))
+  carcass = tab.bounding_box(css(".carcass"))
+  for key in ["shift+tab", "right", "shift+tab"] { tab.press(key) }
+  expect tab.is_focused("Play") and tab.value(time_slider) == "1"
+  expect tab.bounding_box(css(".carcass")) == carcass
+}
