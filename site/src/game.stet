@@ -17,21 +17,33 @@ pub live dinner = Meal(@whale)
 pub live previous_whale = @played.previous(@whale)
 pub live previous_dinner = @previous_whale.map(previous => Meal(previous))
 
-// The one instant that's on show. The tick is private, so no picture can keep a time of its own.
+// The one instant that's on show, which the page hands to every picture.
 pub live now = @dinner.at(@tick)
 
-pub fn back(team: Team) { @backed = team }
+pub fn back(team: Team) {
+  claim @backed == team and @whale == old @whale and @tick == old @tick
+  claim identical(@played, old @played)
+
+  @backed = team
+}
 
 pub fn adjust(slider: Slider, setting: Int) {
+  claim @whale == (old @whale).adjusted(slider, setting) and @tick == old @tick
   claim identical(@played, old @played)
 
   @whale = @whale.adjusted(slider, setting)
 }
 
-pub fn serve(chosen: Whale) { @whale = chosen }
+pub fn serve(chosen: Whale) {
+  claim @whale == chosen and @tick == old @tick
+  claim identical(@played, old @played)
+
+  @whale = chosen
+}
 
 pub fn scrub(to: Tick) {
-  claim @played.is_latest(@whale)
+  claim @tick == to and @whale == old @whale
+  claim @played.is_latest(@whale) and @played.previous(@whale) == old @played.previous(@whale)
 
   @is_playing = false
   @tick = to
@@ -39,7 +51,8 @@ pub fn scrub(to: Tick) {
 }
 
 pub fn play_or_pause() {
-  claim @played.is_latest(@whale)
+  claim @whale == old @whale
+  claim @played.is_latest(@whale) and @played.previous(@whale) == old @played.previous(@whale)
 
   if @tick == full_time { @tick = 0 }
   @is_playing = not @is_playing

@@ -29,6 +29,11 @@ pub table Slider | label: Str            | low: Int | high: Int | unit: Str | lo
   oxygen         | "Oxygen in the water" | 5        | 100       | "%"       | "Stifling"    | "Bracing"
 }
 
+// No slider goes further than a whale can.
+claim Tonnes.of(Slider.size.low) is not none and Tonnes.of(Slider.size.high) is not none
+claim Oiliness.of(Slider.oil.low) is not none and Oiliness.of(Slider.oil.high) is not none
+claim Oxygen.of(Slider.oxygen.low) is not none and Oxygen.of(Slider.oxygen.high) is not none
+
 pub fn Whale.setting(self, slider: Slider) -> Int {
   // Every whale can be reached with the sliders.
   claim slider.low <= result <= slider.high
