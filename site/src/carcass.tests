@@ -1,5 +1,5 @@
-import test_tabs { css, open_tab }
-import ./helpers { drag_to, rig, tenths }
+import test_tabs { BrowserTab, css, open_tab }
+import ./helpers { drag_to, rig, tenths, time_slider }
 import ./whale { Whale }
 
 with test_tabs
@@ -61,4 +61,50 @@ test "the gold core of a rib drains as the mats eat the oil" {
   // A quarter of the bone has gone by the end, and one rib with it.
   drag_to(tab, :year_50)
   expect tab.count(css(".rib")) == 7 and tab.count(css(".rib [stroke-width='0']")) == 7
+}
+
+table Part | food: Food | selector: Str {
+  body     | :flesh     | ".flesh"
+  ribs     | :bone      | ".rib"
+  spine    | :bone      | ".bone:not(.rib, :has(+ path))"
+  skull    | :bone      | ".bone:has(+ path)"
+}
+
+// The total width of a part's pieces, or the total length of the ribs, which are dashed lines.
+fn drawn_size(tab: BrowserTab, part: Part) -> F64 {
+  count = tab.count(css(part.selector))
+  if count == 0 { return 0.0 }
+  if part != :ribs {
+    return tab.bounding_boxes(css(part.selector)).sum(box => box.width)
+  }
+
+  List
+    .filled_by(count, i => {
+      dashes = tab.attribute(css(".rib:nth-of-type({i + 1})"), "stroke-dasharray") else ""
+      dashes.cut(' ').0.to_float() else panic("a rib has no length")
+    })
+    .sum()
+}
+
+test "each part of the whale shrinks with its figure, and never grows back" {
+  set_time_limit(2m)
+  part = Part.all[each(0..Part.all.size)]
+  tab = open_tab("/")
+  tab.set_reduced_motion(true)
+  (full_size, fresh) = (drawn_size(tab, part), tenths(tab, ".larder b")[Int(part.food)])
+  var before = 1.0
+  for tick in 8..=288 by 8 {
+    tab.type(time_slider, "{tick}")
+    share = F64(tenths(tab, ".larder b")[Int(part.food)]) / F64(fresh)
+    drawn = drawn_size(tab, part) / full_size
+    expect drawn <= before
+    before = drawn
+
+    // The bones take turns to go, so only the flesh keeps close to its figure throughout.
+    if part == :body { expect (drawn - share).abs() < 0.1 }
+    if share > 0.9 { expect drawn > 0.8 }
+    if share < 0.1 { expect drawn < 0.5 }
+  }
+
+  expect before == 0.0
 }
