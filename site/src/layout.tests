@@ -5,7 +5,7 @@ import ./whale { Whale }
 
 with test_tabs
 
-// Each layout is here at its narrowest.
+// Most of these are just past a breakpoint, where a layout has the least room.
 const screens: List<(Int, Int)> = [
   (320, 640), (360, 740), (667, 375), (721, 900), (1061, 700), (1201, 771), (1600, 900),
 ]
