@@ -1,5 +1,10 @@
-import test_tabs { BrowserTab, css, open_tab }
-import ./helpers { drag_to }
+import test_tabs { BrowserTab, css, open_tab, wait }
+import ./helpers { drag_to, time_slider }
+import ./whale { Whale }
+
+fn position(tab: BrowserTab, slider: Slider) -> Int {
+  tab.value(slider.label).to_int() else panic("a slider isn't at a whole number")
+}
 
 // How far along a slider its thumb's middle is, at a setting.
 fn thumb_x(tab: BrowserTab, slider: Slider, setting: Int) -> F64 {
@@ -9,8 +14,7 @@ fn thumb_x(tab: BrowserTab, slider: Slider, setting: Int) -> F64 {
 
 // Takes a slider's thumb with the mouse, drags it through the settings, and keeps hold of it.
 fn drag_through(tab: BrowserTab, slider: Slider, settings: [Int]) {
-  start = tab.value(slider.label).to_int() else panic("a slider isn't at a whole number")
-  tab.point_at(slider.label, thumb_x(tab, slider, start), 14.0)
+  tab.point_at(slider.label, thumb_x(tab, slider, position(tab, slider)), 14.0)
   tab.pointer_down()
   for setting in settings {
     tab.point_at(slider.label, thumb_x(tab, slider, setting), 14.0)
@@ -64,4 +68,154 @@ test "a whale that's settled on at fifty years is the outline for the next" with
   drag_through(tab, :size, [100])
   expect tab.texts(css(".reading")) == ["100 tonnes", "65%", "15%"]
   expect rings(tab) == ["size: It was 80 tonnes"]
+}
+
+test "key presses in a row are one drag, which ends when the slider is left" with test_tabs {
+  tab = open_tab("/")
+  drag_to(tab, :year_50)
+  for _ in 0..5 { tab.press_in(Slider.oxygen.label, "left") }
+  expect position(tab, :oxygen) == 85 and rings(tab) == ["oxygen: It was 90%"]
+  expect tab.texts(css(".change")) == ["±0.0", "±0.0", "−0.1", "+0.2"]
+  tab.press("shift+tab")
+  expect rings(tab) == ["oxygen: It was 90%"]
+  tab.press("right")
+  expect outline(tab) == Whale { oxygen: 85 }
+}
+
+test "letting go at twenty years records nothing" with test_tabs {
+  tab = open_tab("/")
+  tab.type(time_slider, "248")
+  drag_through(tab, :oxygen, [15])
+  tab.pointer_up()
+  drag_through(tab, :oil, [70])
+  tab.pointer_up()
+  expect rings(tab) == ["oil: It was 50%", "oxygen: It was 90%"]
+}
+
+test "a whale that a drag is passing as the clock runs out is no attempt" with test_tabs {
+  tab = open_tab("/")
+  tab.type(time_slider, "360")
+  tab.click("Play")
+  drag_through(tab, :oxygen, [30])
+  wait(3s)
+  expect tab.is_visible("Replay")
+  tab.point_at(Slider.oxygen.label, thumb_x(tab, :oxygen, 15), 14.0)
+  tab.pointer_up()
+  expect rings(tab) == ["oxygen: It was 90%"]
+  drag_through(tab, :oxygen, [50])
+  expect rings(tab) == ["oxygen: It was 15%"]
+}
+
+test "with a finger on each of two sliders, the last to let go settles the whale" with test_tabs {
+  tab = open_tab("/")
+  drag_to(tab, :year_50)
+  for i, slider in [Slider.oxygen, :oil] {
+    tab.finger_down(slider.label, thumb_x(tab, slider, position(tab, slider)), 14.0, finger: i + 1)
+    tab.finger_move(slider.label, thumb_x(tab, slider, 20), 14.0, finger: i + 1)
+  }
+
+  tab.finger_up(finger: 1)
+  tab.finger_move(Slider.oil.label, thumb_x(tab, :oil, 70), 14.0, finger: 2)
+  tab.finger_up(finger: 2)
+  settled = on_show(tab)
+  expect settled == Whale { oiliness: 70, oxygen: 20 } and outline(tab) == Whale {}
+  drag_through(tab, :size, [100])
+  expect outline(tab) == settled
+}
+
+fn on_show(tab: BrowserTab) -> Whale {
+  Whale {
+    tonnes: position(tab, :size),
+    oiliness: position(tab, :oil),
+    oxygen: position(tab, :oxygen),
+  }
+}
+
+// The previous attempt differs from the whale on show wherever a slider has a ring.
+fn outline(tab: BrowserTab) -> Whale? {
+  if tab.count(css(".outline")) == 0 { return none }
+  var previous = on_show(tab)
+  for slider in Slider.all {
+    ring = css(".slider-{slider.name} .ring")
+    if tab.count(ring) == 0 { continue }
+    setting = tab.name_of(ring).replace("It was ", "").replace(slider.unit, "")
+    previous = previous.adjusted(slider, setting.to_int() else panic("odd ring"))
+  }
+
+  previous
+}
+
+type Gesture =
+  | mouse_drag
+  | mouse_there_and_back
+  | mouse_from_the_track
+  | finger_drag
+  | finger_tap
+  | finger_interrupted
+  | keys
+  | coach
+
+// Moves a slider past other settings, and lets go. The keys leave the focus on it.
+fn perform(tab: BrowserTab, gesture: Gesture, slider: Slider) {
+  start = position(tab, slider)
+  end = if start > 45 { start - 27 } else { start + 31 }
+  (from, to) = (thumb_x(tab, slider, start), thumb_x(tab, slider, end))
+  match gesture {
+    :mouse_drag | :mouse_there_and_back => {
+      drag_through(tab, slider, [slider.low])
+
+      // The mouse has strayed off the slider by the time that it lets go.
+      tab.point_at(slider.label, if gesture == :mouse_drag { to } else { from }, 120.0)
+      tab.pointer_up()
+    }
+    :mouse_from_the_track => {
+      tab.point_at(slider.label, (from + to) / 2.0, 14.0)
+      tab.pointer_down()
+      tab.point_at(slider.label, to, 14.0)
+      tab.pointer_up()
+    }
+    :finger_drag | :finger_interrupted => {
+      tab.finger_down(slider.label, from, 14.0)
+      tab.finger_move(slider.label, to, 30.0)
+      if gesture == :finger_drag { tab.finger_up() } else { tab.cancel_touch() }
+    }
+    :finger_tap => {
+      tab.finger_down(slider.label, to, 14.0)
+      tab.finger_up()
+    }
+    :keys => for key in ["left", "left", "left", "right"] { tab.press_in(slider.label, key) }
+    :coach => tab.click("Rig it for me")
+  }
+
+  expect gesture == :coach or (position(tab, slider) == start) == (gesture == :mouse_there_and_back)
+}
+
+test "any gesture after any other is measured against the last whale settled on at fifty years"
+    with test_tabs {
+  set_time_limit(2m)
+  first = Gesture.all[each(0..Gesture.all.size)]
+  tab = open_tab("/")
+  tab.set_reduced_motion(true)
+  tab.click("Stuck? Ask the coach")
+  drag_to(tab, :year_50)
+  var history: List<Whale> = [Whale {}]
+  for second in Gesture.all {
+    for (gesture, slider) in [(first, Slider.oxygen), (second, Slider.oil)] {
+      perform(tab, gesture, slider)
+      current = on_show(tab)
+      expect outline(tab) == history.last_where(other => other != current)
+      history.push(current)
+    }
+  }
+}
+
+test "no gesture records a whale a step short of fifty years" with test_tabs {
+  tab = open_tab("/")
+  tab.set_reduced_motion(true)
+  tab.click("Stuck? Ask the coach")
+  tab.type(time_slider, "367")
+  for i, gesture in Gesture.all {
+    perform(tab, gesture, Slider.all[i % 3])
+    expect outline(tab) == Whale {}
+  }
 }
