@@ -1,5 +1,6 @@
-// Which whale is the previous attempt. A whale only counts once the clock has been run on it, so
-// the hundreds that a slider passes on its way don't replace the outline.
+// Which whale is the previous attempt. A whale only counts once the clock has been run on it, or
+// the player has settled on it at fifty years, so the hundreds that a slider passes on its way
+// don't replace the outline.
 import ./whale { Whale }
 
 pub type Attempts { latest: Whale?, earlier: Whale? }

@@ -13,6 +13,9 @@ var tick: Tick = 0
 pub var is_playing = false
 var played = Attempts()
 
+// The sliders that have moved and haven't been let go. Two fingers can hold two.
+var dragged = Set<Slider>()
+
 pub live dinner = Meal(@whale)
 pub live previous_whale = @played.previous(@whale)
 pub live previous_dinner = @previous_whale.map(previous => Meal(previous))
@@ -29,16 +32,41 @@ pub fn back(team: Team) {
 
 pub fn adjust(slider: Slider, setting: Int) {
   claim @whale == (old @whale).adjusted(slider, setting) and @tick == old @tick
-  claim identical(@played, old @played)
+  claim identical(@played, old @played) and @dragged.has(slider)
 
   @whale = @whale.adjusted(slider, setting)
+  @dragged.add(slider)
+}
+
+// At fifty years, the end of the last drag settles on a whale.
+pub fn let_go(slider: Slider) {
+  claim @whale == old @whale and @tick == old @tick
+  claim every other: Slider {
+    @dragged.has(other) == (other != slider and (old @dragged).has(other))
+  }
+
+  claim @played.previous(@whale) == old @played.previous(@whale)
+  claim if @tick == full_time and @dragged.is_empty() {
+    @played.is_latest(@whale)
+  } else {
+    identical(@played, old @played)
+  }
+
+  _ = @dragged.swap_remove(slider)
+  record_if_settled()
+}
+
+fn record_if_settled() {
+  if @tick == full_time and @dragged.is_empty() { @played.record(@whale) }
 }
 
 pub fn serve(chosen: Whale) {
   claim @whale == chosen and @tick == old @tick
-  claim identical(@played, old @played)
+  claim @played.previous(chosen) == old @played.previous(chosen)
+  claim if @tick == full_time { @played.is_latest(chosen) } else { identical(@played, old @played) }
 
   @whale = chosen
+  if @tick == full_time { @played.record(chosen) }
 }
 
 pub fn scrub(to: Tick) {
@@ -68,5 +96,5 @@ task run_clock {
   }
 
   @is_playing = false
-  @played.record(@whale)
+  record_if_settled()
 }

@@ -28,7 +28,7 @@ test "pressing Pause records the whale that was rigged during play" {
   expect previous_tonnes(tab) == 100
 }
 
-test "backing a team, or having the coach rig the whale, records no attempt" {
+test "backing a team, or having the coach rig the whale before fifty years, records no attempt" {
   tab = open_tab("/")
   tab.click("Hagfish")
   tab.click("Stuck? Ask the coach")
@@ -47,9 +47,9 @@ table Catch | tonnes: Int {
 type Step = resize(Catch) | press_button | drag(When)
 type Steps = List<Step> where it.size <= 10
 
-test "the previous attempt is the last other whale on which the clock was run" (steps: Steps) {
+test "the previous attempt is the last other whale that was played or settled on" (steps: Steps) {
   tab = open_tab("/")
-  var tonnes = 60, history = List<Int>()
+  var tonnes = 60, is_over = false, history = List<Int>()
   for step in steps {
     match step {
       :resize(size) => {
@@ -64,7 +64,8 @@ test "the previous attempt is the last other whale on which the clock was run" (
       }
     }
 
-    if step is not :resize(_) { history.push(tonnes) }
+    if step is not :resize(_) { is_over = step == :drag(:year_50) }
+    if step is not :resize(_) or is_over { history.push(tonnes) }
     expect previous_tonnes(tab) == history.last_where(other => other != tonnes)
   }
 }

@@ -31,6 +31,25 @@ pub fn rig(tab: BrowserTab, whale: Whale) {
   for slider in Slider.all { tab.type(slider.label, "{whale.setting(slider)}") }
 }
 
+pub fn position(tab: BrowserTab, slider: Slider) -> Int {
+  tab.value(slider.label).to_int() else panic("a slider isn't at a whole number")
+}
+
+// How far along a slider its thumb's middle is, at a setting.
+pub fn thumb_x(tab: BrowserTab, slider: Slider, setting: Int) -> F64 {
+  along = F64(setting - slider.low) / F64(slider.high - slider.low)
+  11.0 + (tab.bounding_box(slider.label).width - 22.0) * along
+}
+
+// Takes a slider's thumb with the mouse, drags it through the settings, and keeps hold of it.
+pub fn drag_through(tab: BrowserTab, slider: Slider, settings: [Int]) {
+  tab.point_at(slider.label, thumb_x(tab, slider, position(tab, slider)), 14.0)
+  tab.pointer_down()
+  for setting in settings {
+    tab.point_at(slider.label, thumb_x(tab, slider, setting), 14.0)
+  }
+}
+
 // The text of the one element that matches.
 pub fn text_of(tab: BrowserTab, selector: Str) -> Text {
   [text] = tab.texts(css(selector)) else panic("expected one match for {selector}")

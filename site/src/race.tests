@@ -1,5 +1,5 @@
 import test_tabs { BrowserTab, css, open_tab, wait }
-import ./helpers { drag_to, tenths, time_slider }
+import ./helpers { drag_through, drag_to, tenths, time_slider }
 
 with test_tabs
 
@@ -38,8 +38,8 @@ test "the previous attempt lingers as an outline, at the same instant and at its
   tab = open_tab("/")
   drag_to(tab, :year_50)
   expect tab.count(css(".outline, .ring")) == 0
-  tab.type("Oxygen in the water", "40")
-  tab.type("Oxygen in the water", "15")
+  drag_through(tab, :oxygen, [40, 15])
+  tab.pointer_up()
   expect tenths(tab, ".score") == [186, 119, 21, 217]
   expect heights(tab, ".outline") == [199, 200, 224, 80]
   expect tab.texts(css(".change")) == ["−1.3", "−8.1", "−20.3", "+13.7"]

@@ -2,6 +2,9 @@
 import ./game
 import ./whale { Slider }
 
+// The slider that the keys are moving. Their drag lasts until the player leaves it.
+var keyed: Slider? = none
+
 pub view Sliders() {
   for slider in Slider.all { <Control slider={slider}/> }
 }
@@ -21,6 +24,12 @@ view Control(slider: Slider) {
         aria-valuetext="{@setting}{slider.unit}"
         value={@setting}
         on.input={game.adjust(slider, value)}
+        on.keydown={@keyed = slider}
+        on.blur={game.let_go(slider)}
+        on.pointerdown={grab(slider)}
+        on.pointerup={game.let_go(slider)}
+        on.pointercancel={game.let_go(slider)}
+        on.change={finish_tap(slider)}
       />
       if game.previous_whale is some(previous) and previous.setting(slider) != @setting {
         <Ring slider={slider} setting={previous.setting(slider)}/>
@@ -29,6 +38,18 @@ view Control(slider: Slider) {
     <small>{slider.low_word}</small>
     <small class="high">{slider.high_word}</small>
   </div>
+}
+
+// A pointer can move this slider before the one that had the keys has lost the focus.
+fn grab(slider: Slider) {
+  if @keyed is some(other) and other != slider { game.let_go(other) }
+  @keyed = none
+}
+
+// A tap moves the thumb only after the finger has lifted, so it's the change that ends it. The
+// browser also reports a change for each press of a key.
+fn finish_tap(slider: Slider) {
+  if @keyed != slider { game.let_go(slider) }
 }
 
 view Ring(slider: Slider, setting: Int) {

@@ -1,25 +1,6 @@
 import test_tabs { BrowserTab, css, open_tab, wait }
-import ./helpers { drag_to, time_slider }
+import ./helpers { drag_through, drag_to, position, thumb_x, time_slider }
 import ./whale { Whale }
-
-fn position(tab: BrowserTab, slider: Slider) -> Int {
-  tab.value(slider.label).to_int() else panic("a slider isn't at a whole number")
-}
-
-// How far along a slider its thumb's middle is, at a setting.
-fn thumb_x(tab: BrowserTab, slider: Slider, setting: Int) -> F64 {
-  along = F64(setting - slider.low) / F64(slider.high - slider.low)
-  11.0 + (tab.bounding_box(slider.label).width - 22.0) * along
-}
-
-// Takes a slider's thumb with the mouse, drags it through the settings, and keeps hold of it.
-fn drag_through(tab: BrowserTab, slider: Slider, settings: [Int]) {
-  tab.point_at(slider.label, thumb_x(tab, slider, position(tab, slider)), 14.0)
-  tab.pointer_down()
-  for setting in settings {
-    tab.point_at(slider.label, thumb_x(tab, slider, setting), 14.0)
-  }
-}
 
 fn rings(tab: BrowserTab) -> List<Text> {
   Slider.all.filter_map(slider => {
