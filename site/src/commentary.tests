@@ -1,5 +1,6 @@
 import test_tabs { css, open_tab }
-import ./helpers { drag_to, text_of, time_slider }
+import ./helpers { drag_to, rig, text_of, time_slider }
+import ./whale { Whale }
 
 test "the commentary follows the clock both ways, and follows the sliders" with test_tabs {
   tab = open_tab("/")
@@ -19,4 +20,13 @@ test "an old remark isn't passed off as news" with test_tabs {
   tab.type(time_slider, "364")
   expect text_of(tab, ".clock") == "49 years"
   expect text_of(tab, ".remark") == "40 years: Ten years to go. No whale. I'm paid by the decade."
+}
+
+test "a change of lead at forty years is called on a phone" with test_tabs {
+  tab = open_tab("/")
+  tab.resize(390, 700)
+  rig(tab, Whale { tonnes: 107, oiliness: 66, oxygen: 31 })
+  tab.type(time_slider, "328")
+  expect text_of(tab, ".remark")
+    == "40 years: Mats lead. A carpet is winning. Dark day. Ten years to go."
 }
