@@ -1,5 +1,6 @@
 import test_tabs { css, open_tab }
-import ./helpers { drag_to, rig, text_of, time_slider }
+import ./helpers { busy_steps, drag_to, rig, text_of, time_slider }
+import ./highlights { Event }
 import ./whale { Whale }
 
 test "the commentary follows the clock both ways, and follows the sliders" with test_tabs {
@@ -29,4 +30,42 @@ test "a change of lead at forty years is called on a phone" with test_tabs {
   tab.type(time_slider, "328")
   expect text_of(tab, ".remark")
     == "40 years: Mats lead. A carpet is winning. Dark day. Ten years to go."
+}
+
+// Words that she can't tell an event without, however she clips it.
+fn gist(event: Event) -> Text {
+  match event {
+    :first_bite(team)
+      | :breathless_start(team)
+      | :takes_lead(team)
+      | :finishes(team)
+      | :wins(team) => team.nickname.lower_ascii()
+    :touchdown(_) => "whale down"
+    :last_diner(_) => "last diner"
+    :ribs_showing => "ribs showing"
+    :skeleton_crumbling(_) => "half the skeleton"
+    :half_time(_) => "half time"
+    :last_decade(_) => "ten years to go"
+    :dead_heat => "dead heat"
+  }
+}
+
+test "all of a step's events are told under one date, the biggest in full, on any screen"
+    with test_tabs {
+  (width, height) = each((390, 700), (844, 390), (1280, 800))
+  tab = open_tab("/")
+  tab.resize(width, height)
+  for (whale, tick) in busy_steps {
+    rig(tab, whale)
+    tab.type(time_slider, "{tick}")
+    events = highlights.find(Meal(whale)).filter(told => told.tick == tick).map(told => told.event)
+    biggest = events.first_where(event => event is :wins(_) | :dead_heat)
+      else events.first_where(event => event is :takes_lead(_))
+      else events[events.size - 1]
+    remark = text_of(tab, ".remark")
+    expect events.size > 2
+    expect events.filter(event => not remark.lower_ascii().contains(gist(event))) == []
+    expect remark.starts_with("{clock.describe(tick)}: {patter.line(biggest)}")
+    expect remark.split(':').list().size == 2
+  }
 }

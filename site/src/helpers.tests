@@ -13,6 +13,18 @@ pub fn survey() -> List<Whale> {
   whales
 }
 
+// Steps with several events, from a search of every whale. The first is the only kind with five,
+// and the rest have the longest news, or one kind of news against another.
+pub const busy_steps: List<(Whale, Int)> = [
+  (Whale { tonnes: 46, oiliness: 57, oxygen: 26 }, 328),
+  (Whale { tonnes: 14, oiliness: 61, oxygen: 26 }, 268),
+  (Whale { tonnes: 18, oiliness: 37, oxygen: 8 }, 268),
+  (Whale { tonnes: 38, oiliness: 68, oxygen: 25 }, 328),
+  (Whale { tonnes: 85, oiliness: 61, oxygen: 33 }, 368),
+  (Whale { tonnes: 10, oiliness: 10, oxygen: 38 }, 213),
+  (Whale { tonnes: 48, oiliness: 10, oxygen: 18 }, 107),
+]
+
 pub const time_slider = "Time since the whale landed"
 
 // The places on the timeline that the tests visit.
