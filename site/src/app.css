@@ -39,7 +39,7 @@ header p { line-height: 1.3 }
   display: grid;
   grid-template:
     "carcass race" minmax(18rem, 1fr)
-    "queue commentary" minmax(12rem, 0.36fr)
+    "queue commentary" minmax(13.5rem, 0.36fr)
     "timeline timeline" auto
     / minmax(0, 1.8fr) minmax(19rem, 1fr);
   gap: 10px;
@@ -48,10 +48,7 @@ header p { line-height: 1.3 }
 
 /* Where height is scarce, the commentary gives some of its room to the plates. */
 @media (max-width: 1060px), (max-height: 770px) {
-  .stage {
-    grid-template-areas: "carcass race" "queue race" "queue commentary" "timeline timeline";
-    grid-template-rows: minmax(18rem, 1fr) 1.5rem 8rem auto;
-  }
+  .stage { grid-template-rows: minmax(18rem, 1fr) 10.25rem auto }
 }
 
 /* On a tablet, the menu card lies across the top. */
@@ -77,7 +74,7 @@ header p { line-height: 1.3 }
       "carcass" max(15rem, 56vw)
       "queue" 9.5rem
       "race" 20rem
-      "commentary" auto
+      "commentary" 10.25rem
       "rig" auto
       "disclaimer" auto
       "timeline" auto

@@ -1,12 +1,13 @@
-// The commentary box, which shows the latest remark and the one before it.
+// The commentary box, which shows the latest step's news, and the news before that.
 import ./clock
-import ./highlights { Highlight }
+import ./highlights
 import ./meal { Instant, Meal }
+import ./news { Bulletin }
 import ./patter
 
 pub view Commentary(dinner: Meal, now: Instant) {
   live script = highlights.find(dinner)
-  live so_far = @script.filter(highlight => highlight.tick <= now.tick).reversed()
+  live latest = news.latest(@script, now.tick) else panic("the touchdown is always told")
 
   <section class="commentary panel" aria-label="Commentary">
     <header>
@@ -16,16 +17,23 @@ pub view Commentary(dinner: Meal, now: Instant) {
         <p>"Impartial, apart from hagfish"</p>
       </div>
     </header>
-    <p class="remark"><Remark told={@so_far[0]}/></p>
-    if @so_far.get(1) is some(earlier) {
+    <p class="remark"><Remark told={@latest}/></p>
+    if news.latest(@script, Int(@latest.tick) - 1) is some(earlier) {
       <p class="earlier"><Remark told={earlier}/></p>
     }
   </section>
 }
 
 // A remark can stay up for years, so it says when it was made.
-view Remark(told: Highlight) {
-  <span><b>"{clock.describe(told.tick)}: "</b>{patter.line(told.event)}</span>
+view Remark(told: Bulletin) {
+  <span>
+    <b>"{clock.describe(told.tick)}: "</b>
+    {patter.line(told.headline)}
+    if not told.others.is_empty() {
+      " "
+      <small>{told.others.map(patter.clipped).join(" ")}</small>
+    }
+  </span>
 }
 
 view Anglerfish() {

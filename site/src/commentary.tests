@@ -32,6 +32,23 @@ test "a change of lead at forty years is called on a phone" with test_tabs {
     == "40 years: Mats lead. A carpet is winning. Dark day. Ten years to go."
 }
 
+test "four events are told together, from their own step until the next news" with test_tabs {
+  tab = open_tab("/")
+  tab.resize(390, 700)
+  rig(tab, Whale { tonnes: 10, oiliness: 71, oxygen: 20 })
+  tab.type(time_slider, "267")
+  for words in ["Mats lead", "Mats out", "Mats stop", "ast diner", "Half time"] {
+    expect not tab.has_text(css(".commentary"), words)
+  }
+
+  for tick in ["268", "269"] {
+    tab.type(time_slider, tick)
+    expect text_of(tab, ".remark")
+      == "25 years: Mats lead. A carpet is winning. Dark day. "
+        + "Mats out. Borers the last diner. Half time."
+  }
+}
+
 // Words that she can't tell an event without, however she clips it.
 fn gist(event: Event) -> Text {
   match event {

@@ -1,6 +1,8 @@
 // Measures the page in Chromium, on screens from a small phone to a desktop.
 import test_tabs { BoundingBox, BrowserTab, css, open_tab }
-import ./helpers { rig, time_slider }
+import ./helpers { busy_steps, rig, time_slider }
+import ./highlights
+import ./meal { Meal }
 import ./whale { Whale }
 
 with test_tabs
@@ -61,6 +63,32 @@ test "no words or figures are cut off or run together, on any screen" {
       }
     }
   }
+}
+
+test "the busiest news fits its box, and moves no picture or slider, on any screen" {
+  set_time_limit(2m)
+  tab = open_on(screens[each(0..screens.size)])
+  tab.type(time_slider, "1")
+  quiet = places_on_page(tab)
+  for (whale, busy) in busy_steps {
+    rig(tab, whale)
+
+    // When the next news comes, a large screen keeps this as the earlier remark.
+    next = highlights.find(Meal(whale)).first_where(told => told.tick > busy)?.tick else busy
+    for tick in [busy, next] {
+      tab.type(time_slider, "{tick}")
+      expect_legible(tab, :commentary)
+      expect is_inside(tab.bounding_box(css(".remark span")), tab.bounding_box(css(".remark")))
+      expect places_on_page(tab) == quiet
+    }
+  }
+}
+
+// Where the pictures, the commentary and the sliders are, however far the page has scrolled.
+fn places_on_page(tab: BrowserTab) -> List<BoundingBox> {
+  top = tab.bounding_box(css("main")).y
+  tab.bounding_boxes(css(".panel:not(.timeline), .slider"))
+    .map(box => BoundingBox { ..box, y: box.y - top })
 }
 
 test "Tab reaches every control, and brings it into sight, on any screen" {

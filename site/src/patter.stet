@@ -40,3 +40,20 @@ pub fn line(event: Event) -> Text {
     :dead_heat => "Full time. Dead heat. Fifty years, for that."
   }
 }
+
+// The few words that an event gets when it shares its step with bigger news.
+pub fn clipped(event: Event) -> Text {
+  match event {
+    :touchdown(_) => "Whale down."
+    :first_bite(team) | :breathless_start(team) => "{team.nickname} score."
+    :takes_lead(team) => "{team.nickname} lead."
+    :finishes(team) => "{team.nickname} out."
+    :last_diner(team) => "{team.nickname} the last diner."
+    :ribs_showing => "Ribs showing."
+    :skeleton_crumbling(_) => "Half the skeleton down."
+    :half_time(_) => "Half time."
+    :last_decade(_) => "Ten years to go."
+    :wins(team) => "{team.nickname} win."
+    :dead_heat => "Dead heat."
+  }
+}

@@ -56,7 +56,7 @@ fn judge_team(team: Team, rest: Str, before: Instant, now: Instant) -> Bool? {
     "in front" | "lead" | "hit the front" => is_ahead and before.ledger.leaders() != [team]
     "out" | "put their feet up" | "stop" => not still_in.has(team)
     "have eaten their own house" => score > 0 and not still_in.has(team)
-    "alone" => score > 0 and still_in == [team]
+    "alone" | "the last diner" => score > 0 and still_in == [team]
     "win" | "take it" => is_ahead and now.is_full_time()
     "robbed, for me" => not is_ahead
     "did the carving" => score > 0 and team.food == :flesh
@@ -93,7 +93,10 @@ fn objection(remark: Str, before: Instant, now: Instant) -> Text? {
 fn objections(whale: Whale) -> List<Text> {
   dinner = Meal(whale)
   highlights.find(dinner).filter_map(told => {
-    fault = try objection(line(told.event), dinner.at(max(0, told.tick - 1)), dinner.at(told.tick))
+    (before, now) = (dinner.at(max(0, told.tick - 1)), dinner.at(told.tick))
+    fault = try [line(told.event), clipped(told.event)]
+      .filter_map(remark => objection(remark, before, now))
+      .first()
     settings = "{whale.tonnes} tonnes, {whale.oiliness}% oil, {whale.oxygen}% oxygen"
     "{settings}, {clock.describe(told.tick)}: {fault}"
   })

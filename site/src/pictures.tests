@@ -29,8 +29,16 @@ pub fn expect_one_instant(tab: BrowserTab) {
 
 // A remark is only known to be true when it's made, so each one on show has to say when that was.
 fn expect_commentary(tab: BrowserTab, dinner: Meal, now: Instant) {
-  so_far = highlights.find(dinner).filter(told => told.tick <= now.tick).reversed()
-  dated = so_far.map(told => "{clock.describe(told.tick)}: {patter.line(told.event)}")
+  var dated = List<Text>()
+  script = highlights.find(dinner)
+  for tick in reverse 0..=now.tick {
+    events = script.filter(told => told.tick == tick).map(told => told.event)
+    by_size = events.sorted_by(event => (event is :wins(_) | :dead_heat, event is :takes_lead(_)))
+    biggest = by_size.last() else continue
+    others = events.filter(event => event != biggest).map(event => " {patter.clipped(event)}")
+    dated.push("{clock.describe(tick)}: {patter.line(biggest)}{others.join("")}")
+  }
+
   expect tab.texts(css(".remark, .earlier")) == dated[..min(2, dated.size)]
 }
 

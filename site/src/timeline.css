@@ -82,6 +82,11 @@ input::-moz-range-thumb {
 .marks { grid-column: 1 / -1; position: relative; height: 1.1rem; margin: 0 calc(var(--thumb) / 2) }
 .marks span { position: absolute; translate: -50%; color: var(--mist); font-size: 0.75rem; white-space: nowrap }
 
+/* If the sum wrapped beside a long date, it would nudge the pictures. */
+@media (max-width: 1200px) {
+  .sum { font-size: 0.75rem }
+}
+
 @media (max-width: 1060px) {
   .timeline { position: sticky; bottom: 0; box-shadow: 0 -4px 14px var(--abyss) }
 }
@@ -90,5 +95,5 @@ input::-moz-range-thumb {
   .timeline { grid-template-columns: auto minmax(0, 1fr); padding-top: 8px; background: var(--abyss); box-shadow: none }
   .clock { font-size: min(1.45rem, 5.5vw) }
   .track { height: 46px; margin-top: 4px }
-  .sum { grid-area: 4 / 1 / auto / -1; font-size: 0.75rem; text-align: center }
+  .sum { grid-area: 4 / 1 / auto / -1; text-align: center }
 }
