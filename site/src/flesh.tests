@@ -41,3 +41,10 @@ test "the tail is joined to the body at ten weeks" {
   flukes = tab.bounding_box(css(".flesh:has(> [fill='var(--pink)'] + [fill='var(--sky)'])"))
   expect is_supported(tab, flukes)
 }
+
+test "the tail, the fins and the face never hang in the water" {
+  set_time_limit(2m)
+  tab = open_at(each(5, 14, 18, 24, 32, 70, 85))
+  pieces = tab.bounding_boxes(css(".flesh:not([clip-path] *)"))
+  expect pieces.filter(piece => not is_supported(tab, piece)) == []
+}
