@@ -25,8 +25,13 @@ table paint(letter: u8) -> Literal {
 
 type Tile { x: Int, y: Int, angle: Int, letter: u8, has_spot: Bool }
 
+// Where the tail joins the trunk.
+const tail_root = 8 * square
+
 // The tiles that last longest come first.
 const tiles = lay_tiles()
+const trunk_tiles = tiles.filter(tile => tile.x < tail_root)
+const tail_tiles = tiles.filter(tile => tile.x > tail_root)
 
 fn lay_tiles() -> List<Tile> {
   var laid = List<Tile>()
@@ -42,24 +47,22 @@ fn lay_tiles() -> List<Tile> {
     }
   }
 
-  // The whale goes raggedly from its back and its tail, so that little is left floating.
+  // The trunk goes raggedly from its back and its rear, so that little is left floating.
   laid.sorted_by(tile => tile.x / 4 - tile.y + (tile.x * 7 + tile.y * 13 + tile.angle) % 53)
 }
 
 // `share` is how much of the flesh is left. The oilier the whale, the more of its spots are gold.
 pub view Flesh(share: F64, oiliness: F64) {
   <clipPath id="silhouette"><path d={silhouette}/></clipPath>
-  <Piece x={452} y={46} left={piece_left(0.9, share)}>
-    <path d="M4 0A36 36 0 0 0-52-46Z" fill="var(--pink)"/>
-    <path d="M-4 0A36 36 0 0 1 52-46Z" fill="var(--sky)"/>
-    <path d="M-16-5L0-34 16-5Z" fill="#3d5be0"/>
-  </Piece>
-  <Piece x={270} y={22} left={piece_left(0.85, share)}>
-    <path d="M-30-8L22-34 24 20Z" fill="var(--pink)"/>
+  <Tail share={share} oiliness={oiliness}/>
+
+  // The back fin's root is the tip of the sixth rib, which outlasts it.
+  <Piece x={254} y={46} left={piece_left(0.85, share)}>
+    <path d="M-14-32L38-58 40-4-4 4Z" fill="var(--pink)"/>
   </Piece>
   <g clip-path="url(#silhouette)">
-    for i, tile in tiles key i {
-      <Piece x={tile.x} y={tile.y} left={piece_left(F64(i) / F64(tiles.size), share)}>
+    for i, tile in trunk_tiles key i {
+      <Piece x={tile.x} y={tile.y} left={piece_left(F64(i) / F64(trunk_tiles.size), share)}>
         <Triangle tile={tile} is_gold={spread(i) < oiliness}/>
       </Piece>
     }
@@ -73,6 +76,27 @@ pub view Flesh(share: F64, oiliness: F64) {
   <Piece x={84} y={88} left={piece_left(0.3, share)}>
     <path d="M-17-6a17 17 0 0 0 34 0Z" fill="var(--ink)"/>
     <path d="M-12-6.5a12 12 0 0 0 24 0Z" fill="var(--blue)"/>
+  </Piece>
+}
+
+// The tail has no bones to hold it up, so it can't crumble as the trunk does. The flukes shrink
+// into its tip, and then it shrinks in one piece toward the seabed.
+view Tail(share: F64, oiliness: F64) {
+  <Piece x={tail_root} y={160} left={piece_left(0.65, share)}>
+    <g transform="translate({-tail_root} -160)">
+      <Piece x={452} y={46} left={piece_left(0.9, share)}>
+        <path d="M4 0A36 36 0 0 0-52-46Z" fill="var(--pink)"/>
+        <path d="M-4 0A36 36 0 0 1 52-46Z" fill="var(--sky)"/>
+        <path d="M-16-5L0-34 16-5Z" fill="#3d5be0"/>
+      </Piece>
+      <g clip-path="url(#silhouette)">
+        for i, tile in tail_tiles key i {
+          <g transform="translate({tile.x} {tile.y})">
+            <Triangle tile={tile} is_gold={spread(i) < oiliness}/>
+          </g>
+        }
+      </g>
+    </g>
   </Piece>
 }
 

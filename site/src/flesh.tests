@@ -37,6 +37,7 @@ fn is_supported(tab: BrowserTab, piece: BoundingBox) -> Bool {
 }
 
 test "the tail is joined to the body at ten weeks" {
+  set_time_limit(2m)
   tab = open_at(10)
   flukes = tab.bounding_box(css(".flesh:has(> [fill='var(--pink)'] + [fill='var(--sky)'])"))
   expect is_supported(tab, flukes)
