@@ -81,8 +81,13 @@ fn expect_queue(tab: BrowserTab, now: Instant) {
     mood = turns.mood(now, team)
     number = if mood == :finished { "" } else { "{place + 1}. " }
     expect tickets[Int(team)] == "{number}{team.nickname}"
-    expect doings[Int(team)].replace(",", "").lower_ascii()
-      == if mood == :eating { "{turns.kilograms_a_year(now, team)} kg a year" } else { mood.name }
+    speed = "{turns.kilograms_a_year(now, team)} kg a year"
+    expect doings[Int(team)].replace(",", "").lower_ascii() == match mood {
+      :eating => speed
+      :gasping if now.ledger.score(team) > 0 => "gasping {speed}"
+      else => "{mood.name}"
+    }
+
     expect tab.count(css("{party} .mood-{mood.name}")) == 1
     expect F64(tab.count(css("{party} .supporter"))) == min(5.0, (now.crowd(team) * 6.0).round())
   }

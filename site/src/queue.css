@@ -1,4 +1,4 @@
-.queue { grid-area: queue; display: flex; flex-direction: column; --sidewalk: 2.9rem }
+.queue { grid-area: queue; display: flex; flex-direction: column; --sidewalk: 3.7rem }
 
 .street {
   flex: 1;
@@ -43,12 +43,13 @@ text { fill: var(--cream); font: italic 700 18px var(--serif); text-anchor: midd
 @keyframes pant { to { scale: 1.05 0.88 } }
 
 @media (max-width: 1200px) {
+  .queue { --sidewalk: 3.3rem }
   .party { font-size: 0.75rem }
 }
 
 /* On a narrow phone, a speed needs two lines to stay in its own place. */
 @media (max-width: 400px) {
-  .queue { --sidewalk: 3.3rem }
+  .queue { --sidewalk: 4rem }
   .name { padding: 0 0.25em }
   .doing { max-width: 90%; text-align: center; white-space: normal }
 }

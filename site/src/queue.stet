@@ -30,7 +30,7 @@ pub view Queue(now: Instant, backed: Team) {
           >
             <Party team={team} mood={turns.mood(now, team)} crowd={now.crowd(team)}/>
             <b class="name">{ticket(now, team, place)}</b>
-            <small class="doing">{doing(now, team)}</small>
+            <small class="doing"><Doing now={now} team={team}/></small>
           </li>
         }
       </ul>
@@ -43,11 +43,18 @@ fn ticket(now: Instant, team: Team, place: Int) -> Text {
   if turns.mood(now, team) == :finished { team.nickname } else { "{place + 1}. {team.nickname}" }
 }
 
-fn doing(now: Instant, team: Team) -> Text {
+view Doing(now: Instant, team: Team) {
+  live speed = "{turns.kilograms_a_year(now, team).with_commas()} kg a year"
+
   match turns.mood(now, team) {
     :waiting => "Waiting"
-    :eating => "{turns.kilograms_a_year(now, team).with_commas()} kg a year"
-    :gasping => "Gasping"
+    :eating => "{@speed}"
+    :gasping if now.ledger.score(team) == 0 => "Gasping"
+    :gasping => {
+      "Gasping, "
+      <br/>
+      "{@speed}"
+    }
     :finished => "Finished"
   }
 }

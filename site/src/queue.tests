@@ -1,5 +1,5 @@
 import test_tabs { BrowserTab, css, open_tab }
-import ./helpers { drag_to, text_of, time_slider }
+import ./helpers { drag_to, rig, text_of, time_slider }
 import ./meal { Meal }
 import ./whale { Whale }
 
@@ -36,6 +36,18 @@ test "in thin oxygen the borers gasp, and the mats get past them" {
   expect places(tab)[..2] == ["1. Borers", "2. Mats"]
   tab.type("Oxygen in the water", "15")
   expect places(tab)[0] == "1. Mats"
+  expect text_of(tab, ".team-borers .doing") == "Gasping, 27 kg a year"
+}
+
+test "a gasping team shows its speed once it has scored" {
+  tab = open_tab("/")
+  rig(tab, Whale { tonnes: 52, oiliness: 32, oxygen: 35 })
+  tab.type(time_slider, "248")
+  expect places(tab)[..2] == ["1. Borers", "2. Mats"]
+  expect tab.texts(css(".doing"))[2..] == ["Gasping, 302 kg a year", "176 kg a year"]
+
+  rig(tab, Whale { tonnes: 150, oiliness: 10, oxygen: 5 })
+  tab.type(time_slider, "10")
   expect text_of(tab, ".team-borers .doing") == "Gasping"
 }
 
