@@ -39,7 +39,7 @@ view Page() {
       <Verdict now={game.now} backed={game.backed}/>
       <Queue now={game.now} backed={game.backed}/>
       <Race now={game.now} previous={game.previous_dinner} backed={game.backed}/>
-      <Commentary dinner={game.dinner} now={game.now}/>
+      <Commentary script={game.script} now={game.now}/>
       <Timeline dinner={game.dinner} now={game.now}/>
     </div>
   </main>

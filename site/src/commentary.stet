@@ -1,13 +1,12 @@
 // The commentary box, which shows the latest step's news, and the news before that.
 import ./clock
-import ./highlights
-import ./meal { Instant, Meal }
+import ./highlights { Highlight }
+import ./meal { Instant }
 import ./news { Bulletin }
 import ./patter
 
-pub view Commentary(dinner: Meal, now: Instant) {
-  live script = highlights.find(dinner)
-  live latest = news.latest(@script, now.tick) else panic("the touchdown is always told")
+pub view Commentary(script: [Highlight], now: Instant) {
+  live latest = news.latest(script, now.tick) else panic("the touchdown is always told")
 
   <section class="commentary panel" aria-label="Commentary">
     <header>
@@ -18,7 +17,7 @@ pub view Commentary(dinner: Meal, now: Instant) {
       </div>
     </header>
     <p class="remark"><Remark told={@latest}/></p>
-    if news.latest(@script, Int(@latest.tick) - 1) is some(earlier) {
+    if news.latest(script, Int(@latest.tick) - 1) is some(earlier) {
       <p class="earlier"><Remark told={earlier}/></p>
     }
   </section>

@@ -1,6 +1,7 @@
 import test_tabs { css, open_tab }
 import ./helpers { busy_steps, drag_to, rig, text_of, time_slider }
 import ./highlights { Event }
+import ./meal { Meal }
 import ./whale { Whale }
 
 test "the commentary follows the clock both ways, and follows the sliders" with test_tabs {

@@ -1,11 +1,11 @@
 // The page's state, and every way in which it can change.
 import ./attempts { Attempts }
 import ./clock { Tick, full_time }
+import ./highlights
 import ./meal { Meal }
+import ./pace
 import ./teams { Team }
 import ./whale { Slider, Whale }
-
-const tick_length = 80ms
 
 pub var backed = Team.mats
 pub var whale = Whale {}
@@ -17,6 +17,7 @@ var played = Attempts()
 var dragged = Set<Slider>()
 
 pub live dinner = Meal(@whale)
+pub live script = highlights.find(@dinner)
 pub live previous_whale = @played.previous(@whale)
 pub live previous_dinner = @previous_whale.map(previous => Meal(previous))
 
@@ -90,9 +91,16 @@ pub fn play_or_pause() {
 task run_clock {
   run while @is_playing
 
+  var overdue = 0s
   while @tick < full_time {
-    await sleep(tick_length)
+    length = pace.step_length(@script, @now) - overdue
+    due = Clock.monotonic() + length
+    await sleep(max(0s, length))
     @tick += 1
+
+    // Timers run late. That's only made up on an empty seabed, and never out of a new remark's time.
+    is_hurrying = @now.ledger.remaining() == 0 and @script.all(told => told.tick != @tick)
+    overdue = if is_hurrying { Clock.monotonic() - due } else { 0s }
   }
 
   @is_playing = false

@@ -72,7 +72,8 @@ test "the outline holds still while a slider is dragged during play" {
   expect heights(tab, ".target") == [199, 200, 224, 80]
 
   // The whale that reaches full time counts as an attempt too.
-  wait(30s)
+  wait(40s)
+  expect tab.is_visible("Replay")
   tab.type("Whale size", "100")
   expect heights(tab, ".target") == [186, 119, 21, 217]
 }

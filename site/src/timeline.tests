@@ -25,17 +25,20 @@ test "the marks name the years that the clock shows there" {
 
 test "the meal plays, pauses, stops at fifty years and replays" {
   tab = open_tab("/")
+  drag_to(tab, :year_10)
   tab.click("Play")
   wait(840ms)
   tab.click("Pause")
   wait(5s)
-  expect text_of(tab, ".clock") == "10 weeks"
+  expect text_of(tab, ".clock") == "12 years, 6 months"
   tab.type(time_slider, "360")
   tab.click("Play")
   wait(5s)
   expect text_of(tab, ".clock") == "50 years"
+
+  // The first two weeks share the second and a half that the touchdown is up for.
   tab.click("Replay")
-  wait(200ms)
+  wait(1600ms)
   expect text_of(tab, ".clock") == "2 weeks"
 }
 
