@@ -45,6 +45,12 @@ h2 { font-size: 0.75rem; font-weight: 700; letter-spacing: 0.12em; text-transfor
 
 @media (max-width: 720px) {
   .panel { border-radius: 0 }
+}
+
+/* A phone, upright or sideways. Each panel's style sheet has a compact form for these screens. */
+@media (max-width: 720px), (max-width: 1060px) and (max-height: 500px) {
+  .caption { padding: 5px 12px 0; line-height: 1.25 }
+  .when { font-size: 0.75rem }
 
   /* The timeline covers the foot of the window, so a control that gets the focus has to clear it. */
   .menu :is(input, summary, button) { scroll-margin-bottom: 10rem }

@@ -53,7 +53,7 @@ header p { line-height: 1.3 }
 
 /* On a tablet, the menu card lies across the top. */
 @media (max-width: 1060px) {
-  main { grid-template: auto 1fr / minmax(0, 1fr) }
+  main { --timeline: 9.5rem; grid-template: auto 1fr / minmax(0, 1fr) }
   .menu { display: grid; grid-template-columns: 1fr 1fr; gap: 10px 28px; padding: 14px 16px 8px }
   .menu header, .disclaimer { grid-column: 1 / -1 }
   .menu::after {
@@ -65,19 +65,24 @@ header p { line-height: 1.3 }
 }
 
 /* On a phone, the pictures go between the halves of the menu card, so that the whale is on the first
-   screen and the sliders are next to the race. Everything scrolls under the timeline. */
+   screen and the sliders are next to the race. Everything scrolls under the timeline. From the
+   carcass to the timeline fills a window 700 pixels high, and the carcass and race share any more. */
 @media (max-width: 720px) {
   main {
+    --queue: 7.75rem;
+    --commentary: 5.75rem;
+    --timeline: 6.5rem;
+    --spare: calc(100svh - var(--queue) - var(--commentary) - var(--timeline) - 2px);
     grid-template:
       "title" auto
       "teams" auto
-      "carcass" max(15rem, 56vw)
-      "queue" 9.5rem
-      "race" 20rem
-      "commentary" 10.25rem
+      "carcass" clamp(10.5rem, 0.46 * var(--spare), max(15rem, 56vw))
+      "queue" var(--queue)
+      "race" clamp(12rem, 0.54 * var(--spare), 20rem)
+      "commentary" var(--commentary)
       "rig" auto
       "disclaimer" auto
-      "timeline" auto
+      "timeline" var(--timeline)
       / minmax(0, 1fr);
   }
   .menu, .stage { display: contents }
@@ -87,4 +92,26 @@ header p { line-height: 1.3 }
   .menu section { padding-block: 12px }
   .rig { grid-area: rig }
   h1 { font-size: 2rem }
+}
+
+/* On a narrow phone, a speed and a remark can each take another line. */
+@media (max-width: 374px) {
+  main { --queue: 8.6rem; --commentary: 7rem }
+}
+
+/* A phone on its side has the menu card above a stage that fills the window. */
+@media (min-width: 721px) and (max-width: 1060px) and (max-height: 500px) {
+  main {
+    --timeline: 4.75rem;
+    grid-template:
+      "menu menu" auto
+      "carcass race" max(10.5rem, 100svh - 13.25rem)
+      "queue race" 1.75rem
+      "queue commentary" 5.75rem
+      "timeline timeline" var(--timeline)
+      / minmax(0, 1fr) minmax(22.5rem, 0.9fr);
+    gap: 0.25rem;
+  }
+  .menu { grid-area: menu; margin-bottom: 12px }
+  .stage { display: contents }
 }

@@ -32,3 +32,15 @@ header p, .earlier { color: var(--mist); font-size: 0.8rem; line-height: 1.3 }
   .remark { font-size: 1.05rem }
   .earlier { display: none }
 }
+
+/* On a phone she sits beside her remark, under a heading of one line. */
+@media (max-width: 720px), (max-width: 1060px) and (max-height: 500px) {
+  .commentary { gap: 2px; padding: 3px 8px 4px 12px; background: #1a2046 }
+  header div { flex: 1; display: flex; justify-content: space-between; align-items: baseline; padding-right: 4px }
+  header p { font-size: 0.7rem }
+  header svg { position: absolute; top: calc(50% - 10px); left: 5px; width: 42px }
+  .remark { margin-left: 42px; padding: 2px 10px; font-size: 0.95rem; line-height: 1.1 }
+  .remark b, .remark small { font-size: 0.7rem }
+  .remark small { margin-top: 1px }
+  .remark::before { inset: calc(50% - 7px) 100% auto auto; border-color: transparent var(--cream) transparent transparent }
+}

@@ -1,5 +1,5 @@
 // Measures the page in Chromium, on screens from a small phone to a desktop.
-import test_tabs { BoundingBox, BrowserTab, css, open_tab }
+import test_tabs { BoundingBox, BrowserTab, css, open_blank_tab }
 import ./helpers { busy_steps, rig, time_slider }
 import ./highlights
 import ./meal { Meal }
@@ -9,11 +9,16 @@ with test_tabs
 
 // Most of these are just past a breakpoint, where a layout has the least room.
 const screens: List<(Int, Int)> = [
-  (320, 640), (360, 740), (667, 375), (721, 900), (1061, 700), (1201, 771), (1600, 900),
+  (320, 640), (360, 740), (375, 667), (390, 700), (667, 375), (721, 360), (844, 390), (721, 900),
+  (1061, 700), (1201, 771), (1600, 900),
 ]
 
 fn open_on(screen: (Int, Int)) -> BrowserTab {
-  tab = open_tab("/")
+  tab = open_blank_tab()
+
+  // A touch screen gets larger type and taller controls.
+  if min(screen.0, screen.1) < 500 { tab.add_touch_screen() }
+  tab.visit("/")
   tab.set_reduced_motion(true)
   tab.resize(screen.0, screen.1)
   tab
@@ -63,6 +68,14 @@ test "no words or figures are cut off or run together, on any screen" {
       }
     }
   }
+}
+
+test "the fastest gasping team's speed fits the queue, on any screen" {
+  tab = open_on(screens[each(0..screens.size)])
+  rig(tab, Whale { tonnes: 150, oiliness: 10, oxygen: 7 })
+  tab.type(time_slider, "19")
+  expect tab.texts(css(".doing"))[0] == "Gasping, 5,165 kg a year"
+  expect_legible(tab, :queue)
 }
 
 test "the busiest news fits its box, and moves no picture or slider, on any screen" {
@@ -116,4 +129,33 @@ test "using a phone's timeline doesn't scroll the pictures away" {
   for key in ["shift+tab", "right", "shift+tab"] { tab.press(key) }
   expect tab.is_focused("Play") and tab.value(time_slider) == "1"
   expect tab.bounding_box(css(".carcass")) == carcass
+}
+
+const phones: List<(Int, Int)> = [(390, 700), (844, 390)]
+
+// Each match is wholly in the window, and none covers another.
+fn expect_in_sight(tab: BrowserTab, screen: (Int, Int), selector: Str, count: Int) {
+  window = BoundingBox { x: 0.0, y: 0.0, width: F64(screen.0), height: F64(screen.1) }
+  boxes = tab.bounding_boxes(css(selector))
+  expect boxes.size == count
+  expect boxes.filter(box => not is_inside(box, window)) == []
+  for i, box in boxes { expect boxes[..i].filter(other => other.overlaps(box)) == [] }
+}
+
+fn scroll_to(tab: BrowserTab, selector: Str) {
+  tab.scroll_by(css(".clock"), 0.0, tab.bounding_box(css(selector)).y.floor())
+}
+
+test "a phone has room for the pictures, the remark and the timeline at once" {
+  phone = phones[each(0..phones.size)]
+  tab = open_on(phone)
+  scroll_to(tab, ".carcass")
+  expect_in_sight(tab, phone, ".panel", 5)
+  expect not tab.overflows_horizontally(css("html"))
+}
+
+test "an upright phone has room for the three sliders and the race at once" {
+  tab = open_on((390, 700))
+  scroll_to(tab, ".race")
+  expect_in_sight(tab, (390, 700), ".race, .slider, .timeline", 5)
 }

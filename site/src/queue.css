@@ -1,4 +1,4 @@
-.queue { grid-area: queue; display: flex; flex-direction: column; --sidewalk: 3.7rem }
+.queue { grid-area: queue; display: flex; flex-direction: column; --sidewalk: 4.25em }
 
 .street {
   flex: 1;
@@ -26,7 +26,7 @@ text { fill: var(--cream); font: italic 700 18px var(--serif); text-anchor: midd
 
 .name { margin-top: 6px; padding: 0 0.5em; border-radius: 1rem; color: var(--color) }
 .backed .name { background: var(--color); color: var(--ink) }
-.doing { color: var(--mist); font-size: 0.86em; font-variant-numeric: tabular-nums }
+.doing { color: var(--mist); font-size: 0.86em; font-variant-numeric: tabular-nums; text-align: center }
 
 .supporter { opacity: 0.6 }
 .mood-finished { opacity: 0.55 }
@@ -47,9 +47,20 @@ text { fill: var(--cream); font: italic 700 18px var(--serif); text-anchor: midd
   .party { font-size: 0.75rem }
 }
 
-/* On a narrow phone, a speed needs two lines to stay in its own place. */
-@media (max-width: 400px) {
-  .queue { --sidewalk: 4rem }
+@media (max-width: 720px), (max-width: 1060px) and (max-height: 500px) {
+  .queue { --sidewalk: 2.9rem }
+  .door { left: 1%; width: 13% }
+  .line { inset: 0 0 0 14% }
+  .name { margin-top: 2px }
+  .doing { max-width: 95%; white-space: normal }
+
+  /* The drawings shrink here, so their words are set larger. */
+  text { font-size: 23px }
+  .aside { font-size: 18px }
+}
+
+/* On a narrow phone, a gasping team's speed can need a third line. */
+@media (max-width: 374px) {
+  .queue { --sidewalk: 3.75rem }
   .name { padding: 0 0.25em }
-  .doing { max-width: 90%; text-align: center; white-space: normal }
 }

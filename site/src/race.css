@@ -32,3 +32,21 @@
 .target { stroke: var(--color); stroke-width: 1.5; opacity: 0.4 }
 .change { color: var(--mist); font-size: 0.8rem; line-height: 1.3; font-variant-numeric: tabular-nums }
 .rung { stroke: rgb(169 189 224 / 0.14); vector-effect: non-scaling-stroke }
+
+/* On a phone, each change goes beside its team's name, which leaves the height for the plates. */
+@media (max-width: 720px), (max-width: 1060px) and (max-height: 500px) {
+  .lanes { padding: 0 4px }
+  .lane { display: grid; grid-template: 1fr auto / 1fr auto auto 1fr; align-items: baseline }
+  .column { grid-column: 1 / -1; align-self: stretch; margin-top: 3.1rem }
+  .column > svg { width: min(80%, 5rem) }
+  .rider { width: 2.6rem; padding: 0 0.25rem }
+  .score { margin: 0 -0.25rem; font-size: 0.85rem }
+  .leading::before { inset: -10px calc(50% - 8px) 100% }
+  .name { grid-column: 2; margin-top: 6px; padding: 0 4px; font-size: 0.75rem; line-height: 1.3 }
+  .change { margin-left: 3px; font-size: 0.7rem }
+  .key { padding: 2px 10px 3px; font-size: 0.7rem; line-height: 1.2; text-wrap: balance }
+}
+
+@media (max-width: 359px) {
+  .lane { display: flex; align-items: center }
+}

@@ -91,9 +91,27 @@ input::-moz-range-thumb {
   .timeline { position: sticky; bottom: 0; box-shadow: 0 -4px 14px var(--abyss) }
 }
 
+@media (max-width: 720px), (max-width: 1060px) and (max-height: 500px) {
+  .timeline { padding: 5px 14px 2px; background: var(--abyss); box-shadow: none; line-height: 1.25 }
+  .play { height: 2rem; min-height: 0 }
+  .track { height: 2.125rem; margin-top: 0 }
+  .marks { height: 0.95rem }
+  .future span { font-size: 0.9rem }
+}
+
 @media (max-width: 720px) {
-  .timeline { grid-template-columns: auto minmax(0, 1fr); padding-top: 8px; background: var(--abyss); box-shadow: none }
+  .timeline { grid-template-columns: auto minmax(0, 1fr); box-shadow: 0 -2px var(--abyss) }
   .clock { font-size: min(1.45rem, 5.5vw) }
-  .track { height: 46px; margin-top: 4px }
-  .sum { grid-area: 4 / 1 / auto / -1; text-align: center }
+  .sum { grid-area: 4 / 1 / auto / -1; margin: 0 -14px; text-align: center }
+}
+
+@media (max-width: 359px) {
+  .sum { font-size: 0.7rem }
+}
+
+@media (min-width: 721px) and (max-width: 1060px) and (max-height: 500px) {
+  .timeline { border-radius: 0 }
+  .play { grid-row: 1 / 4; height: 2.75rem }
+  .clock { padding-left: calc(var(--thumb) / 2); font-size: 1.2rem }
+  .track, .marks { grid-column: 2 / -1 }
 }

@@ -27,3 +27,9 @@
   .verdict { padding-top: 2.1rem; font-size: 0.75rem }
   .banner { padding: 4px 12px 6px }
 }
+
+@media (max-width: 720px), (max-width: 1060px) and (max-height: 500px) {
+  .verdict { padding-top: 1.5rem; font-size: 0.7rem }
+  .headline { font-size: 1.2rem }
+  .bunting { top: 1.9rem }
+}
