@@ -1,6 +1,7 @@
 /* The water turns from blue to a murky purple as its oxygen thins. */
 .carcass {
   grid-area: carcass;
+  scroll-margin-top: 1px; /* A page scrolls by whole pixels. */
   display: flex;
   flex-direction: column;
   background: linear-gradient(color-mix(in oklab, #0d5a94 var(--oxygen), #3b2153), #0b1c42 85%);

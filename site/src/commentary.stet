@@ -8,7 +8,7 @@ import ./patter
 pub view Commentary(script: [Highlight], now: Instant) {
   live latest = news.latest(script, now.tick) else panic("the touchdown is always told")
 
-  <section class="commentary panel" aria-label="Commentary">
+  <section id="commentary" class="commentary panel" aria-label="Commentary">
     <header>
       <Anglerfish/>
       <div>

@@ -1,5 +1,5 @@
 // Measures the page in Chromium, on screens from a small phone to a desktop.
-import test_tabs { BoundingBox, BrowserTab, css, open_blank_tab }
+import test_tabs { BoundingBox, BrowserTab, css, open_blank_tab, wait }
 import ./helpers { busy_steps, rig, time_slider }
 import ./highlights
 import ./meal { Meal }
@@ -152,6 +152,40 @@ test "a phone has room for the pictures, the remark and the timeline at once" {
   scroll_to(tab, ".carcass")
   expect_in_sight(tab, phone, ".panel", 5)
   expect not tab.overflows_horizontally(css("html"))
+}
+
+test "Play and Replay bring the pictures into sight on a phone, from above and from below" {
+  phone = phones[each(0..phones.size)]
+  tab = open_on(phone)
+  tab.set_reduced_motion(each(true, false))
+  expect_in_sight(tab, phone, ".play", 1)
+  tab.tap("Play")
+  expect_in_sight(tab, phone, ".panel", 5)
+
+  // The second whale has an outline and changes to show.
+  tab.type(time_slider, "368")
+  tab.type("Oxygen in the water", "15")
+  tab.scroll_by(css(".clock"), 0.0, 2000.0)
+  tab.tap("Replay")
+  wait(2s)
+  expect tab.count(css(".outline")) == 4 and tab.count(css(".change")) == 4
+  expect_in_sight(tab, phone, ".panel", 5)
+}
+
+test "Pause scrolls nothing" {
+  tab = open_on((390, 700))
+  tab.tap("Play")
+  scroll_to(tab, ".race")
+  sliders = tab.bounding_boxes(css(".slider"))
+  tab.tap("Pause")
+  expect tab.bounding_boxes(css(".slider")) == sliders
+}
+
+test "Play doesn't scroll Pause out of reach, in a window that's too short for the pictures" {
+  screen = each((320, 640), (667, 375), (1280, 520))
+  tab = open_on(screen)
+  tab.click("Play")
+  expect_in_sight(tab, screen, ".play", 1)
 }
 
 test "an upright phone has room for the three sliders and the race at once" {

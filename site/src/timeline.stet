@@ -10,7 +10,7 @@ import ./teams { Team }
 const marks: List<Tick> = [0, 52, 104, 143, 208, 248, 288, 328, 368]
 
 pub view Timeline(dinner: Meal, now: Instant) {
-  <section class="timeline panel" aria-label="Timeline">
+  <section id="timeline" class="timeline panel" aria-label="Timeline">
     <PlayButton is_over={now.is_full_time()}/>
     <p class="clock">{clock.describe(now.tick)}</p>
     <Sum whole={now.ledger}/>
@@ -45,8 +45,16 @@ pub view Timeline(dinner: Meal, now: Instant) {
 // How far along the track a tick is, as a percentage.
 fn along(tick: Tick) -> F64 { F64(tick) * 100.0 / F64(full_time) }
 
+fn press_play() {
+  game.play_or_pause()
+  if not game.is_playing { return }
+
+  // The queue and the race lie between the first two. Where they don't all fit, the later ones win.
+  for id in ["commentary", "carcass", "timeline"] { Window.scroll_into_view(id) }
+}
+
 view PlayButton(is_over: Bool) {
-  <button class="play" on.click={game.play_or_pause()}>
+  <button class="play" on.click={press_play()}>
     if game.is_playing {
       <Icon name={icons.pause}/>
       "Pause"
