@@ -13,7 +13,12 @@ pub view Carcass(now: Instant) {
   // The smallest whale is drawn a little large, so that its diners can still be seen.
   live scale = 0.45 + 0.13 * F64(now.whale.tonnes).cbrt()
 
-  <section id="carcass" class="carcass panel" aria-label="The carcass" style.--oxygen="{now.whale.oxygen}%">
+  <section
+    id="carcass"
+    class="carcass panel"
+    aria-label="The carcass"
+    style.--oxygen="{now.whale.oxygen}%"
+  >
     <div class="scene">
       <svg viewBox="-300 -250 600 320" preserveAspectRatio="xMidYMax" aria-hidden="true">
         <Sea oxygen={now.whale.oxygen} drifted={now.ledger.drifted}/>

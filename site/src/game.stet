@@ -98,7 +98,8 @@ task run_clock {
     await sleep(max(0s, length))
     @tick += 1
 
-    // Timers run late. That's only made up on an empty seabed, and never out of a new remark's time.
+    // Timers run late. That's only made up on an empty seabed, and never out of a new remark's
+    // time.
     is_hurrying = @now.ledger.remaining() == 0 and @script.all(told => told.tick != @tick)
     overdue = if is_hurrying { Clock.monotonic() - due } else { 0s }
   }
