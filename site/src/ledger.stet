@@ -94,6 +94,15 @@ pub fn Ledger.leaders(self) -> List<Team> {
   Team.all.filter(team => @score(team) > 0 and Team.all.all(rival => @score(rival) <= @score(team)))
 }
 
+// The score that a team has to beat.
+pub fn Ledger.best_rival(self, team: Team) -> Bites {
+  claim every rival: Team { rival == team or @score(rival) <= result }
+  claim any rival: Team { rival != team and @score(rival) == result }
+
+  rivals = Team.all.filter(rival => rival != team)
+  rivals.map(rival => @score(rival)).max() else panic("there are four teams")
+}
+
 // Writes some bites as a share of the whale, such as "20.5%".
 pub fn percent(bites: Bites) -> Text { "{bites / 10}.{bites % 10}%" }
 

@@ -27,8 +27,7 @@ fn headline(winners: [Team], backed: Team) -> Text {
 
 fn detail(final: Ledger, backed: Team) -> Text {
   score = final.score(backed)
-  rivals = Team.all.filter(team => team != backed)
-  best_rival = rivals.map(team => final.score(team)).max() else panic("there are four teams")
+  best_rival = final.best_rival(backed)
   ate = "Your {backed.nickname.lower_ascii()} ate {percent(score)}"
   if score > best_rival { return "{ate}, and no rival got past {percent(best_rival)}." }
   if score == best_rival { return "{ate}. A nudge of a slider could settle it." }
