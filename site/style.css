@@ -30,6 +30,7 @@ h1, h2, p, ol, ul { margin: 0; padding: 0 }
 ol, ul { list-style: none }
 h2 { font-size: 0.75rem; font-weight: 700; letter-spacing: 0.12em; text-transform: uppercase }
 :focus-visible:not([type="range"]) { outline: 2px solid var(--focus); outline-offset: 2px }
+button.link { color: #1450b4; font-weight: 700; text-decoration: underline }
 
 .panel { position: relative; overflow: hidden; border-radius: 14px; background: var(--deep) }
 

@@ -1,4 +1,3 @@
 details { padding: 0 12px; border: 0; border-radius: 12px; background: #f1e3c6 }
 summary { padding: 7px 0; font-weight: 600 }
 p { padding-bottom: 9px; line-height: 1.35 }
-button { color: #1450b4; font-weight: 700; text-decoration: underline }

@@ -25,9 +25,10 @@ main {
 }
 .menu section { display: grid; gap: clamp(6px, 3vh - 14px, 16px); align-content: start }
 
-h1 { margin-bottom: 6px; font: 700 2.4rem/0.95 var(--serif); letter-spacing: -0.02em }
+header { display: grid; grid-template: "name sign" "motto motto" / 1fr auto; align-items: center; column-gap: 8px }
+h1 { grid-area: name; margin-bottom: 6px; font: 700 2.4rem/0.95 var(--serif); letter-spacing: -0.02em }
 h1 span { display: block; color: #1a5fd0; font-size: 0.8em; font-style: italic }
-header p { line-height: 1.3 }
+header p { grid-area: motto; line-height: 1.3 }
 
 .heading { display: flex; justify-content: space-between; align-items: baseline }
 .tally { color: var(--faded-ink); font-size: 0.8rem; line-height: 1 }
@@ -60,6 +61,7 @@ header p { line-height: 1.3 }
     inset: 100% 0 -8px;
     background: radial-gradient(circle at 50% 0, var(--cream) 7.5px, transparent 8px) 0 0 / 16px 8px;
   }
+  header { grid-template-areas: "name sign" "motto sign" }
   h1 span { display: inline }
   .stage { padding: 18px 8px 8px }
 }
@@ -88,7 +90,7 @@ header p { line-height: 1.3 }
   .menu, .stage { display: contents }
   .menu::after { content: none }
   .menu > * { margin: 0; padding: 8px 14px; background: var(--cream) }
-  .menu header { padding-top: 14px }
+  .menu header { grid-template-areas: "name name" "motto sign"; padding-top: 14px }
   .menu section { padding-block: 12px }
   .rig { grid-area: rig }
   h1 { font-size: 2rem }

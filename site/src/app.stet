@@ -1,4 +1,5 @@
 import ./advice { Advice }
+import ./board { Order, SpecialsSign }
 import ./carcass { Carcass }
 import ./commentary { Commentary }
 import ./game
@@ -11,23 +12,27 @@ import ./trophies
 import ./verdict { Verdict }
 
 view Page() {
-  <main class="dark">
+  <main class="dark" class.special={game.round is not none}>
     <div class="menu light">
       <header>
         <h1>"Last Diner " <span>"at the Whale"</span></h1>
         <p>"One whale, four teams, fifty years. Whoever eats the most wins."</p>
+        <SpecialsSign/>
       </header>
       <section>
+        if game.round is some(round) { <Order special={round.special}/> }
         <div class="heading">
-          <h2>"1 · Back a team"</h2>
+          <h2>
+            if game.round is none { "1 · Back a team" } else { "1 · Team locked" }
+          </h2>
           <span class="tally">"Won with {trophies.won.size} of 4"</span>
         </div>
-        <Picker/>
+        <Picker is_locked={game.round is not none}/>
       </section>
       <section class="rig">
         <h2>"2 · Rig the whale"</h2>
         <Sliders/>
-        <Advice key={game.backed} team={game.backed}/>
+        if game.round is none { <Advice key={game.backed} team={game.backed}/> }
       </section>
       <p class="disclaimer">
         <b>"The numbers are a toy model."</b>
@@ -40,7 +45,7 @@ view Page() {
       <Queue now={game.now} backed={game.backed}/>
       <Race now={game.now} previous={game.previous_dinner} backed={game.backed}/>
       <Commentary script={game.script} now={game.now}/>
-      <Timeline dinner={game.dinner} now={game.now}/>
+      <Timeline dinner={game.dinner} now={game.now} shows_future={game.shows_future}/>
     </div>
   </main>
 }

@@ -4,53 +4,99 @@ import ./clock { Tick, full_time }
 import ./highlights
 import ./meal { Meal }
 import ./pace
+import ./rounds { Round }
+import ./specials { Special }
 import ./teams { Team }
 import ./whale { Slider, Whale }
 
-pub var backed = Team.mats
-pub var whale = Whale {}
-var tick: Tick = 0
-pub var is_playing = false
-var played = Attempts()
+data FreePlay { backed: Team, whale: Whale, tick: Tick, played: Attempts }
 
-// The sliders that have moved and haven't been let go. Two fingers can hold two.
+// A round takes over the page, and free play waits underneath it.
+var free = FreePlay { backed: :mats, whale: Whale {}, tick: 0, played: Attempts() }
+pub var round: Round? = none
+pub var is_playing = false
+
+// The sliders that have moved in free play and haven't been let go. Two fingers can hold two.
 var dragged = Set<Slider>()
+
+pub live backed = @round?.special.team else @free.backed
+pub live whale = @round?.whale else @free.whale
+live tick: Tick = @round?.tick else @free.tick
+pub live shows_future = @round?.shows_future() else true
+pub live previous_whale =
+  if @round is some(round) { round.outline() } else { @free.played.previous(@free.whale) }
 
 pub live dinner = Meal(@whale)
 pub live script = highlights.find(@dinner)
-pub live previous_whale = @played.previous(@whale)
 pub live previous_dinner = @previous_whale.map(previous => Meal(previous))
 
 // The one instant that's on show, which the page hands to every picture.
 pub live now = @dinner.at(@tick)
 
-pub fn back(team: Team) {
-  claim @backed == team and @whale == old @whale and @tick == old @tick
-  claim identical(@played, old @played)
+pub fn start_round(special: Special) {
+  claim @backed == special.team and @whale == special.house and @tick == 0 and not @is_playing
+  claim @round?.tries_left() == 5 and @previous_whale is none
+  claim identical(@free, old @free)
 
-  @backed = team
+  @round = Round(special)
+  @is_playing = false
+
+  // A slider that's locked under a finger may never say that it was let go.
+  @dragged.clear()
 }
+
+pub fn leave_round() {
+  claim @round is none and not @is_playing and identical(@free, old @free)
+
+  @round = none
+  @is_playing = false
+}
+
+pub fn back(team: Team) {
+  claim @backed == (if @round is none { team } else { old @backed })
+  claim @whale == old @whale and @tick == old @tick and identical(@free.played, old @free.played)
+  claim @round is none or identical(@free, old @free)
+
+  if @round is none { @free.backed = team }
+}
+
+pub fn is_locked(slider: Slider) -> Bool { @round?.is_locked(slider) else false }
 
 pub fn adjust(slider: Slider, setting: Int) {
-  claim @whale == (old @whale).adjusted(slider, setting) and @tick == old @tick
-  claim identical(@played, old @played) and @dragged.has(slider)
+  claim if is_locked(slider) {
+    identical(@round, old @round)
+  } else {
+    @whale == (old @whale).adjusted(slider, setting)
+  }
 
-  @whale = @whale.adjusted(slider, setting)
-  @dragged.add(slider)
+  claim if @round is none {
+    @tick == old @tick and identical(@free.played, old @free.played) and @dragged.has(slider)
+  } else {
+    identical(@free, old @free) and (is_locked(slider) or (@tick == 0 and not @is_playing))
+  }
+
+  if is_locked(slider) { return }
+  if edit @round is some(round) {
+    round.adjust(slider, setting)
+    @is_playing = false
+  } else {
+    @free.whale = @free.whale.adjusted(slider, setting)
+    @dragged.add(slider)
+  }
 }
 
-// At fifty years, the end of the last drag settles on a whale.
+// At fifty years, the end of the last drag settles on a whale. No drag in a round ends there.
 pub fn let_go(slider: Slider) {
   claim @whale == old @whale and @tick == old @tick
   claim every other: Slider {
     @dragged.has(other) == (other != slider and (old @dragged).has(other))
   }
 
-  claim @played.previous(@whale) == old @played.previous(@whale)
-  claim if @tick == full_time and @dragged.is_empty() {
-    @played.is_latest(@whale)
+  claim @previous_whale == old @previous_whale
+  claim if @round is none and @tick == full_time and @dragged.is_empty() {
+    @free.played.is_latest(@whale)
   } else {
-    identical(@played, old @played)
+    identical(@free, old @free)
   }
 
   _ = @dragged.swap_remove(slider)
@@ -58,34 +104,54 @@ pub fn let_go(slider: Slider) {
 }
 
 fn record_if_settled() {
-  if @tick == full_time and @dragged.is_empty() { @played.record(@whale) }
+  if @round is none and @free.tick == full_time and @dragged.is_empty() {
+    @free.played.record(@free.whale)
+  }
 }
 
 pub fn serve(chosen: Whale) {
-  claim @whale == chosen and @tick == old @tick
-  claim @played.previous(chosen) == old @played.previous(chosen)
-  claim if @tick == full_time { @played.is_latest(chosen) } else { identical(@played, old @played) }
+  claim @whale == (if @round is none { chosen } else { old @whale }) and @tick == old @tick
+  claim @round is none or identical(@free, old @free)
+  claim @free.played.previous(chosen) == old @free.played.previous(chosen)
+  claim if @round is none and @tick == full_time {
+    @free.played.is_latest(chosen)
+  } else {
+    identical(@free.played, old @free.played)
+  }
 
-  @whale = chosen
-  if @tick == full_time { @played.record(chosen) }
+  if @round is not none { return }
+  @free.whale = chosen
+  if @free.tick == full_time { @free.played.record(chosen) }
 }
 
 pub fn scrub(to: Tick) {
-  claim @tick == to and @whale == old @whale
-  claim @played.is_latest(@whale) and @played.previous(@whale) == old @played.previous(@whale)
+  claim @tick == to and @whale == old @whale and @previous_whale == old @previous_whale
+  claim if @round is none { @free.played.is_latest(@whale) } else { identical(@free, old @free) }
+  claim @shows_future
 
   @is_playing = false
-  @tick = to
-  @played.record(@whale)
+  run_to(to)
 }
 
 pub fn play_or_pause() {
-  claim @whale == old @whale
-  claim @played.is_latest(@whale) and @played.previous(@whale) == old @played.previous(@whale)
+  claim @whale == old @whale and @previous_whale == old @previous_whale
+  claim if @round is none { @free.played.is_latest(@whale) } else { identical(@free, old @free) }
+  claim @shows_future
 
-  if @tick == full_time { @tick = 0 }
   @is_playing = not @is_playing
-  @played.record(@whale)
+  run_to(if @tick == full_time { 0 } else { @tick })
+}
+
+// The player moves the clock, which makes an attempt of the whale.
+fn run_to(to: Tick) {
+  set_clock(to)
+  if @round is none { @free.played.record(@free.whale) }
+}
+
+fn set_clock(to: Tick) {
+  claim @round is none or identical(@free, old @free)
+
+  if edit @round is some(round) { round.run_to(to) } else { @free.tick = to }
 }
 
 task run_clock {
@@ -96,7 +162,7 @@ task run_clock {
     length = pace.step_length(@script, @now) - overdue
     due = Clock.monotonic() + length
     await sleep(max(0s, length))
-    @tick += 1
+    set_clock(@tick + 1)
 
     // Timers run late. That's only made up on an empty seabed, and never out of a new remark's
     // time.

@@ -43,8 +43,35 @@ pub fn rig(tab: BrowserTab, whale: Whale) {
   for slider in Slider.all { tab.type(slider.label, "{whale.setting(slider)}") }
 }
 
+pub fn choose(tab: BrowserTab, special: Str) {
+  tab.click("Today's specials")
+  tab.click(special)
+}
+
 pub fn position(tab: BrowserTab, slider: Slider) -> Int {
   tab.value(slider.label).to_int() else panic("a slider isn't at a whole number")
+}
+
+pub fn on_show(tab: BrowserTab) -> Whale {
+  Whale {
+    tonnes: position(tab, :size),
+    oiliness: position(tab, :oil),
+    oxygen: position(tab, :oxygen),
+  }
+}
+
+// The previous attempt differs from the whale on show wherever a slider has a ring.
+pub fn outline(tab: BrowserTab) -> Whale? {
+  if tab.count(css(".outline")) == 0 { return none }
+  var previous = on_show(tab)
+  for slider in Slider.all {
+    ring = css(".slider-{slider.name} .ring")
+    if tab.count(ring) == 0 { continue }
+    setting = tab.name_of(ring).replace("It was ", "").replace(slider.unit, "")
+    previous = previous.adjusted(slider, setting.to_int() else panic("odd ring"))
+  }
+
+  previous
 }
 
 // How far along a slider its thumb's middle is, at a setting.

@@ -110,7 +110,7 @@ test "Tab reaches every control, and brings it into sight, on any screen" {
   tab = open_on((width, height))
   window = BoundingBox { x: 0.0, y: 0.0, width: F64(width), height: F64(height) }
   menu: List<Text> = [
-    "Bacterial mats", "Whale size", "Oil in the bones", "Oxygen in the water",
+    "Today's specials", "Bacterial mats", "Whale size", "Oil in the bones", "Oxygen in the water",
     "Stuck? Ask the coach", "Rig it for me",
   ]
   for control in menu + ["Play", time_slider] {

@@ -39,6 +39,16 @@ input::before, input::after { content: none }
   pointer-events: none;
 }
 
+/* A special has picked the team, so the cards shrink and the rivals fade. */
+.locked { grid-template-columns: repeat(4, minmax(0, 1fr)); gap: 4px }
+.locked .choice { padding: 4px 0 2px; font-size: 0.75rem }
+.locked .choice:not(.chosen) { border-color: transparent; color: var(--faded-ink) }
+.locked .choice:not(.chosen) .portrait { filter: grayscale(1); opacity: 0.35 }
+.locked .portrait { width: 56px; height: 28px; margin-bottom: 2px; padding: 3px 10px 0 }
+.locked .trophy { top: -6px; right: -4px }
+.locked input { cursor: not-allowed }
+.locked b { display: flex; align-items: center; gap: 2px }
+
 @media (max-width: 720px) {
   .picker { grid-template-columns: repeat(4, minmax(0, 1fr)); gap: 4px }
   .choice { padding-inline: 4px; font-size: 0.75rem }

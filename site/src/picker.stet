@@ -5,8 +5,8 @@ import ./game
 import ./teams { Team }
 import ./trophies
 
-pub view Picker() {
-  <div class="picker" role="radiogroup" aria-label="Your team">
+pub view Picker(is_locked: Bool) {
+  <div class="picker" class.locked={is_locked} role="radiogroup" aria-label="Your team">
     for team in Team.all {
       <label class="choice team-{team.name}" class.chosen={team == game.backed}>
         <input
@@ -14,11 +14,16 @@ pub view Picker() {
           name="team"
           aria-label={team.label}
           checked={team == game.backed}
+          disabled={is_locked}
           on.change={game.back(team)}
         />
         <span class="portrait"><Mascot team={team}/></span>
-        <b>{team.label}</b>
-        <small>"eat {team.food.label.lower_ascii()}"</small>
+        if is_locked {
+          <b>if team == game.backed { <Icon name={icons.lock}/> } {team.nickname}</b>
+        } else {
+          <b>{team.label}</b>
+          <small>"eat {team.food.label.lower_ascii()}"</small>
+        }
         if trophies.won.has(team) {
           <span class="trophy" role="img" aria-label="Trophy"><Icon name={icons.trophy}/></span>
         }

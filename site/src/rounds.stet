@@ -5,8 +5,8 @@ import ./clock { Tick, full_time }
 import ./ledger { Ledger }
 import ./meal { Meal }
 import ./specials { Medal, Special }
-import ./whale { Slider, Whale }
 import ./teams { Team }
+import ./whale { Slider, Whale }
 
 pub const tries_in_a_round = 5
 

@@ -1,9 +1,13 @@
-.slider { display: grid; grid-template-columns: 1fr auto; --thumb: 22px; line-height: 1.25 }
+.slider { display: grid; grid-template-columns: 1fr auto; --thumb: 22px; --knob: var(--ink); line-height: 1.25 }
 .slider-size { --from: #bfe3f5; --to: #1f6fe0 }
 .slider-oil { --from: #e9dfc9; --to: #ef8f00 }
 .slider-oxygen { --from: #4a2f63; --to: #35c9ee }
 
-.name { font-weight: 600 }
+.locked { --from: #d9d0bd; --to: #d9d0bd; --knob: #7d8294; color: var(--faded-ink) }
+.locked input { opacity: 1; cursor: not-allowed }
+.lock { display: flex; align-items: center; gap: 3px; font-size: 0.75rem; font-weight: 400 }
+
+.name { display: flex; gap: 8px; font-weight: 600 }
 .reading, .high { text-align: right; font-variant-numeric: tabular-nums }
 small { color: var(--faded-ink); font-size: 0.75rem }
 
@@ -34,7 +38,7 @@ input::-webkit-slider-thumb {
   box-shadow: none;
   border: 3px solid var(--cream);
   border-radius: 50%;
-  background: var(--ink);
+  background: var(--knob);
 }
 
 input::-moz-range-thumb {
@@ -44,7 +48,7 @@ input::-moz-range-thumb {
   height: var(--thumb);
   border: 3px solid var(--cream);
   border-radius: 50%;
-  background: var(--ink);
+  background: var(--knob);
 }
 
 /* This ring is where the thumb was in the previous attempt. */

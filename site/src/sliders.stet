@@ -1,4 +1,5 @@
 // The three sliders that set up the whale.
+import icons { Icon }
 import ./game
 import ./whale { Slider }
 
@@ -11,9 +12,15 @@ pub view Sliders() {
 
 view Control(slider: Slider) {
   live setting = game.whale.setting(slider)
+  live is_locked = game.is_locked(slider)
 
-  <div class="slider slider-{slider.name}">
-    <span class="name">{slider.label}</span>
+  <div class="slider slider-{slider.name}" class.locked={@is_locked}>
+    <span class="name">
+      {slider.label}
+      if @is_locked {
+        <span class="lock"><Icon name={icons.lock}/>"Locked"</span>
+      }
+    </span>
     <b class="reading">"{@setting}{slider.unit}"</b>
     <div class="track">
       <input
@@ -23,6 +30,7 @@ view Control(slider: Slider) {
         aria-label={slider.label}
         aria-valuetext="{@setting}{slider.unit}"
         value={@setting}
+        disabled={@is_locked}
         on.input={game.adjust(slider, value)}
         on.keydown={@keyed = slider}
         on.blur={game.let_go(slider)}

@@ -1,5 +1,5 @@
 import test_tabs { BrowserTab, css, open_tab, wait }
-import ./helpers { drag_through, drag_to, position, thumb_x, time_slider }
+import ./helpers { drag_through, drag_to, on_show, outline, position, thumb_x, time_slider }
 import ./whale { Whale }
 
 fn rings(tab: BrowserTab) -> List<Text> {
@@ -25,7 +25,7 @@ test "the oxygen slider isn't under the timeline when Tab reaches it" with test_
   tab = open_tab("/")
   tab.set_reduced_motion(true)
   tab.resize(667, 375)
-  for _ in 0..4 { tab.press("tab") }
+  for _ in 0..5 { tab.press("tab") }
   expect tab.is_focused("Oxygen in the water")
   expect not tab.bounding_box("Oxygen in the water").overlaps(tab.bounding_box(css(".timeline")))
 }
@@ -102,28 +102,6 @@ test "with a finger on each of two sliders, the last to let go settles the whale
   expect settled == Whale { oiliness: 70, oxygen: 20 } and outline(tab) == Whale {}
   drag_through(tab, :size, [100])
   expect outline(tab) == settled
-}
-
-fn on_show(tab: BrowserTab) -> Whale {
-  Whale {
-    tonnes: position(tab, :size),
-    oiliness: position(tab, :oil),
-    oxygen: position(tab, :oxygen),
-  }
-}
-
-// The previous attempt differs from the whale on show wherever a slider has a ring.
-fn outline(tab: BrowserTab) -> Whale? {
-  if tab.count(css(".outline")) == 0 { return none }
-  var previous = on_show(tab)
-  for slider in Slider.all {
-    ring = css(".slider-{slider.name} .ring")
-    if tab.count(ring) == 0 { continue }
-    setting = tab.name_of(ring).replace("It was ", "").replace(slider.unit, "")
-    previous = previous.adjusted(slider, setting.to_int() else panic("odd ring"))
-  }
-
-  previous
 }
 
 type Gesture =

@@ -33,6 +33,7 @@ polygon, rect { fill: var(--color) }
 .track { grid-column: 1 / -1; position: relative; height: 62px; margin-top: 8px }
 .bands { position: absolute; inset: 4px calc(var(--thumb) / 2); overflow: hidden; border-radius: 6px }
 .bands svg { display: block; width: 100%; height: 100% }
+.untried { background: #56688c }
 
 .future {
   position: absolute;

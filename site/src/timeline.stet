@@ -9,16 +9,20 @@ import ./teams { Team }
 
 const marks: List<Tick> = [0, 52, 104, 143, 208, 248, 288, 328, 368]
 
-pub view Timeline(dinner: Meal, now: Instant) {
+pub view Timeline(dinner: Meal, now: Instant, shows_future: Bool) {
   <section id="timeline" class="timeline panel" aria-label="Timeline">
     <PlayButton is_over={now.is_full_time()}/>
     <p class="clock">{clock.describe(now.tick)}</p>
     <Sum whole={now.ledger}/>
     <div class="track">
-      <div class="bands">
-        <Bands dinner={dinner}/>
+      <div class="bands" class.untried={not shows_future}>
+        if shows_future { <Bands dinner={dinner}/> }
         <div class="future" style.left="{along(now.tick)}%">
-          if now.tick == 0 { <span>"Drag through fifty years →"</span> }
+          if not shows_future {
+            <span>"Spend a try to see its future →"</span>
+          } else if now.tick == 0 {
+            <span>"Drag through fifty years →"</span>
+          }
         </div>
       </div>
       <input
