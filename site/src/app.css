@@ -83,6 +83,7 @@ header p { grid-area: motto; line-height: 1.3 }
       "race" clamp(12rem, 0.54 * var(--spare), 20rem)
       "commentary" var(--commentary)
       "rig" auto
+      "tries" auto
       "disclaimer" auto
       "timeline" var(--timeline)
       / minmax(0, 1fr);
@@ -93,6 +94,8 @@ header p { grid-area: motto; line-height: 1.3 }
   .menu header { grid-template-areas: "name name" "motto sign"; padding-top: 14px }
   .menu section { padding-block: 12px }
   .rig { grid-area: rig }
+  .tries { grid-area: tries }
+  .disclaimer { grid-area: disclaimer }
   h1 { font-size: 2rem }
 }
 

@@ -1,4 +1,5 @@
 import ./advice { Advice }
+import ./bill { Bill, Tries }
 import ./board { Order, SpecialsSign }
 import ./carcass { Carcass }
 import ./commentary { Commentary }
@@ -32,8 +33,10 @@ view Page() {
       <section class="rig">
         <h2>"2 · Rig the whale"</h2>
         <Sliders/>
+        if game.round is some(round) { <Bill round={round}/> }
         if game.round is none { <Advice key={game.backed} team={game.backed}/> }
       </section>
+      if game.round is some(round) { <section class="tries"><Tries round={round}/></section> }
       <p class="disclaimer">
         <b>"The numbers are a toy model."</b>
         " These diners are real, but their appetites are made up."

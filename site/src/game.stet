@@ -23,8 +23,12 @@ pub live backed = @round?.special.team else @free.backed
 pub live whale = @round?.whale else @free.whale
 live tick: Tick = @round?.tick else @free.tick
 pub live shows_future = @round?.shows_future() else true
-pub live previous_whale =
-  if @round is some(round) { round.outline() } else { @free.played.previous(@free.whale) }
+
+pub live previous_whale = if @round is some(round) {
+  round.outline()
+} else {
+  @free.played.previous(@free.whale)
+}
 
 pub live dinner = Meal(@whale)
 pub live script = highlights.find(@dinner)
@@ -122,6 +126,14 @@ pub fn serve(chosen: Whale) {
   if @round is not none { return }
   @free.whale = chosen
   if @free.tick == full_time { @free.played.record(chosen) }
+}
+
+pub fn bring_back(place: Int) {
+  claim @tick == 0 and not @is_playing and identical(@free, old @free)
+
+  edit current = @round else panic("only a round has tries")
+  current.bring_back(place)
+  @is_playing = false
 }
 
 pub fn scrub(to: Tick) {

@@ -1,4 +1,5 @@
 import test_tabs { BrowserTab, css }
+import ./teams { Team }
 import ./whale { Slider, Whale }
 
 // Whales from all over the sliders, including every corner.
@@ -46,6 +47,29 @@ pub fn rig(tab: BrowserTab, whale: Whale) {
 pub fn choose(tab: BrowserTab, special: Str) {
   tab.click("Today's specials")
   tab.click(special)
+}
+
+pub fn play_out(tab: BrowserTab, whale: Whale) {
+  for slider in Slider.all {
+    setting = whale.setting(slider)
+    if position(tab, slider) != setting { tab.type(slider.label, "{setting}") }
+  }
+
+  drag_to(tab, :year_50)
+}
+
+// Each listed try, as in "60 t, 50%, 7% | 83 | +10.6 | Bronze".
+pub fn listed(tab: BrowserTab) -> List<Text> {
+  List.filled_by(tab.count(css(".try")), place => {
+    cells = tab.texts(css("li:nth-child({place + 1}) .try > :not(:first-child)"))
+    cells.filter(cell => not cell.is_empty()).join(" | ")
+  })
+}
+
+pub fn press_try(tab: BrowserTab, number: Int) { tab.click(css("li:nth-child({number}) .try")) }
+
+pub fn teams_with_trophies(tab: BrowserTab) -> List<Team> {
+  Team.all.filter(team => tab.count(css(".team-{team.name} .trophy")) == 1)
 }
 
 pub fn position(tab: BrowserTab, slider: Slider) -> Int {

@@ -19,7 +19,9 @@ pub view Picker(is_locked: Bool) {
         />
         <span class="portrait"><Mascot team={team}/></span>
         if is_locked {
-          <b>if team == game.backed { <Icon name={icons.lock}/> } {team.nickname}</b>
+          <b>
+            if team == game.backed { <Icon name={icons.lock}/> } {team.nickname}
+          </b>
         } else {
           <b>{team.label}</b>
           <small>"eat {team.food.label.lower_ascii()}"</small>
