@@ -13,6 +13,8 @@ import ./trophies
 import ./verdict { Verdict }
 
 view Page() {
+  live special = game.round?.special
+
   <main class="dark" class.special={game.round is not none}>
     <div class="menu light">
       <header>
@@ -21,7 +23,7 @@ view Page() {
         <SpecialsSign/>
       </header>
       <section>
-        if game.round is some(round) { <Order special={round.special}/> }
+        if @special is some(special) { <Order special={special}/> }
         <div class="heading">
           <h2>
             if game.round is none { "1 · Back a team" } else { "1 · Team locked" }
@@ -34,7 +36,7 @@ view Page() {
         <h2>"2 · Rig the whale"</h2>
         <Sliders/>
         if game.round is some(round) { <Bill round={round}/> }
-        if game.round is none { <Advice key={game.backed} team={game.backed}/> }
+        <Advice key={(game.backed, @special)} team={game.backed} special={@special}/>
       </section>
       if game.round is some(round) { <section class="tries"><Tries round={round}/></section> }
       <p class="disclaimer">

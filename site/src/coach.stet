@@ -1,5 +1,6 @@
 // How each team can win.
 import ./meal { Meal }
+import ./specials { Special }
 import ./teams { Team }
 import ./whale { Whale }
 
@@ -19,4 +20,13 @@ pub table hint(team: Team) -> Str {
   :bristles => "Order more whale than the hagfish can manage, and grease the bones to put the borers off."
   :borers   => "Lean bones starve the mats, and leave more to bore. Keep the oxygen coming."
   :mats     => "Borers spill your oil as they drill. They need oxygen, and you don't."
+}
+
+pub table special_hint(special: Special) -> Str {
+  :hold_your_breath => "Your rivals need oxygen, and you don't. Grease alone won't do it, so thin the air."
+  :small_portions   => "A smaller whale gets you past the bristles, and greasier bones get you past the borers. Neither will do alone."
+  :extra_grease     => "Pour on the oil, and don't be shy. You'll still need a bigger whale, to slow the hagfish."
+  :thin_air         => "Lean bones starve the mats, and leave more to bore. In this air, you'll need a smaller whale too."
+  :leftovers        => "The hagfish leave you more of a bigger whale. Thin the air to stall the borers, but go too far and you'll choke as well."
+  :all_you_can_eat  => "You hold your breath better than any worm, so thin the air. That suits the mats too, so cut down their oil."
 }
