@@ -46,7 +46,12 @@ view Page() {
     </div>
     <div class="stage">
       <Carcass now={game.now}/>
-      <Verdict now={game.now} backed={game.backed}/>
+      <Verdict
+        now={game.now}
+        backed={game.backed}
+        round={game.round}
+        is_new_best={game.has_new_best}
+      />
       <Queue now={game.now} backed={game.backed}/>
       <Race now={game.now} previous={game.previous_dinner} backed={game.backed}/>
       <Commentary script={game.script} now={game.now}/>

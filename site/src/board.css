@@ -62,5 +62,6 @@ h2 { font: italic 700 1.8rem/1.1 var(--serif); letter-spacing: 0; text-transform
 .title { font: italic 700 1.25rem/1.15 var(--serif) }
 .about { display: grid; font-size: 0.8rem; line-height: 1.35 }
 .lock { display: flex; align-items: center; gap: 4px }
+.best:not(:has(*)) { color: var(--faded-ink); font-style: italic }
 
 .order h2 { font-size: 1.35rem }

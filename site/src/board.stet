@@ -1,8 +1,10 @@
 // The menu of specials, and the ways into and out of a round.
 import icons { Icon }
 import widgets/dialog
+import ./bests
 import ./creatures { Mascot }
 import ./game
+import ./medals { Medallion }
 import ./specials { Special }
 
 pub view SpecialsSign() {
@@ -28,7 +30,8 @@ view Board(on.close) {
       </button>
     </div>
     <p class="rules">
-      "You have five tries to rig the house whale so that your team wins. Every change goes on your bill, and the lightest touch is best. Par is the smallest bill that wins."
+      "You have five tries to rig the house whale so that your team wins. Every change goes on your bill, and the lightest touch is best. "
+      "Par is the smallest bill that wins. A win up to 3 over par is gold, up to 15 over is silver, and any other is bronze."
     </p>
     <ul class="dishes">
       for special in Special.all {
@@ -50,6 +53,14 @@ view Dish(special: Special, on.choose) {
     <span id="about-{special.name}" class="about">
       <span class="terms">"{special.team.label} · "<b>"Par {special.par}"</b></span>
       <span class="lock"><Icon name={icons.lock}/>"{special.locked.label} is locked"</span>
+      <span class="best">
+        if bests.bill(special) is some(bill) {
+          <Medallion medal={special.medal(bill)}/>
+          " · Your best bill is {bill}"
+        } else {
+          "Not won yet"
+        }
+      </span>
     </span>
   </button>
 }

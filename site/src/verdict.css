@@ -13,6 +13,7 @@
 }
 .won { background: var(--color) }
 .headline { font: italic 700 2em/1.15 var(--serif) }
+.receipt { width: fit-content; margin: 0.25em auto 0; padding: 0.1em 0.9em; border-radius: 1em; background: white; font-size: 1.1em; font-weight: 700 }
 
 .bunting { position: absolute; inset: 3.4rem 0 auto; display: flex; gap: 3px; border-top: 2px solid var(--cream) }
 .bunting i { flex: 1; aspect-ratio: 1; background: var(--color); clip-path: polygon(0 0, 100% 0, 50% 100%) }

@@ -1,9 +1,11 @@
 // The result, which hangs over the seabed at full time.
 import ./ledger { Ledger, percent }
 import ./meal { Instant }
+import ./medals { Medallion }
+import ./rounds { Round }
 import ./teams { Team }
 
-pub view Verdict(now: Instant, backed: Team) {
+pub view Verdict(now: Instant, backed: Team, round: Round?, is_new_best: Bool) {
   // The status is always there, so that a screen reader announces it when it's filled.
   <div class="verdict" role="status">
     if now.is_full_time() {
@@ -11,7 +13,8 @@ pub view Verdict(now: Instant, backed: Team) {
       if has_won { <Bunting/> }
       <div class="banner team-{backed.name}" class.won={has_won}>
         <p class="headline">{headline(now.ledger.leaders(), backed)}</p>
-        <p class="detail">{detail(now.ledger, backed)}</p>
+        <p class="detail">{detail(now.ledger, backed, can_rig: round?.tries_left() != 0)}</p>
+        if round is some(played) { <Receipt round={played} is_new_best={is_new_best}/> }
       </div>
     }
   </div>
@@ -25,13 +28,29 @@ fn headline(winners: [Team], backed: Team) -> Text {
   }
 }
 
-fn detail(final: Ledger, backed: Team) -> Text {
+fn detail(final: Ledger, backed: Team, can_rig: Bool) -> Text {
   score = final.score(backed)
   best_rival = final.best_rival(backed)
   ate = "Your {backed.nickname.lower_ascii()} ate {percent(score)}"
   if score > best_rival { return "{ate}, and no rival got past {percent(best_rival)}." }
+  if not can_rig {
+    return "{ate}, with {percent(best_rival)} to beat. No tries are left."
+  }
+
   if score == best_rival { return "{ate}. A nudge of a slider could settle it." }
   "{ate}, with {percent(best_rival)} to beat. Try a little sabotage."
+}
+
+view Receipt(round: Round, is_new_best: Bool) {
+  <p class="receipt">
+    "Bill {round.bill()} · "
+    if round.medal() is some(medal) {
+      <Medallion medal={medal}/>
+      if is_new_best { " · New best!" }
+    } else {
+      "No medal"
+    }
+  </p>
 }
 
 view Bunting() {
