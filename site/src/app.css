@@ -52,6 +52,18 @@ header p { grid-area: motto; line-height: 1.3 }
   .stage { grid-template-rows: minmax(18rem, 1fr) 10.25rem auto }
 }
 
+/* A special's card can be longer than the window, so it scrolls past a stage that stays put. */
+@media (min-width: 1061px) {
+  .special header p, .special :global(.slider small) { display: none }
+  .special .menu { gap: clamp(8px, 6vh - 36px, 24px) }
+  .special .menu section { gap: clamp(6px, 2vh - 10px, 12px) }
+  .special .stage { align-self: start; min-height: 100dvh }
+}
+
+@media (min-width: 1061px) and (min-height: 620px) {
+  .special .stage { position: sticky; top: 0 }
+}
+
 /* On a tablet, the menu card lies across the top. */
 @media (max-width: 1060px) {
   main { --timeline: 9.5rem; grid-template: auto 1fr / minmax(0, 1fr) }
@@ -64,6 +76,12 @@ header p { grid-area: motto; line-height: 1.3 }
   header { grid-template-areas: "name sign" "motto sign" }
   h1 span { display: inline }
   .stage { padding: 18px 8px 8px }
+}
+
+/* There, a special's tries go under its team, beside the sliders. */
+@media (min-width: 721px) and (max-width: 1060px) {
+  .special .menu { grid-template-rows: auto auto 1fr auto }
+  .special .rig { grid-area: 2 / 2 / 4 }
 }
 
 /* On a phone, the pictures go between the halves of the menu card, so that the whale is on the first

@@ -15,6 +15,7 @@
 .small-print { color: var(--faded-ink); font-size: 0.75rem; line-height: 1.25 }
 
 .heading { display: flex; justify-content: space-between; align-items: baseline }
+.heading button { font-size: 0.875rem }
 
 .legend, .try {
   display: grid;
@@ -33,11 +34,17 @@
 .cost, .lead { text-align: right }
 .prize { padding-left: 0.4em }
 
+.pad { --row: 1.5rem }
 li { margin: 3px 0 0 }
-.try { min-height: 1.5rem; border-radius: 8px; background: #f1e3c6; color: var(--ink) }
+.try { min-height: var(--row); border-radius: 8px; background: #f1e3c6; color: var(--ink) }
 .try:hover { background: white }
 .try[aria-current="true"] { background: white; box-shadow: inset 0 0 0 1.5px var(--ink) }
 
 @media (pointer: coarse) {
-  .try { min-height: 2.25rem }
+  .pad { --row: 2.25rem }
+}
+
+/* Where the list is above the stage, it keeps room for every try, so that none moves a picture. */
+@media (min-width: 721px) and (max-width: 1060px) {
+  .pad { min-height: calc(1rem + 5 * (var(--row) + 3px)) }
 }

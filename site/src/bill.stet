@@ -29,12 +29,11 @@ pub view Tries(round: Round) {
     <h2>"3 · Your tries"</h2>
     <button class="link" on.click={game.start_round(round.special)}>"Start again"</button>
   </div>
-  if round.tries.is_empty() {
-    <p class="small-print">"None yet. The house whale and replays are free."</p>
-    return
-  }
-
-  <div>
+  <div class="pad">
+    if round.tries.is_empty() {
+      <p class="small-print">"None yet. The house whale and replays are free."</p>
+      return
+    }
     <p class="legend" aria-hidden="true">
       <span class="settings">"Size, oil, oxygen"</span>
       <span class="cost">"Bill"</span>

@@ -5,7 +5,7 @@
     radial-gradient(circle at 75% 0, var(--cream) calc(var(--scallop) - 0.5px), transparent var(--scallop));
   background-image: var(--awning);
   background-size: calc(4 * var(--scallop)) var(--scallop);
-  background-repeat: repeat-x;
+  background-repeat: round no-repeat;
   border: 0;
   color: var(--cream);
 }
@@ -62,6 +62,6 @@ h2 { font: italic 700 1.8rem/1.1 var(--serif); letter-spacing: 0; text-transform
 .title { font: italic 700 1.25rem/1.15 var(--serif) }
 .about { display: grid; font-size: 0.8rem; line-height: 1.35 }
 .lock { display: flex; align-items: center; gap: 4px }
-.best:not(:has(*)) { color: var(--faded-ink); font-style: italic }
 
 .order h2 { font-size: 1.35rem }
+.order button { font-size: 0.875rem }

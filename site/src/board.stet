@@ -58,7 +58,7 @@ view Dish(special: Special, on.choose) {
           <Medallion medal={special.medal(bill)}/>
           " · Your best bill is {bill}"
         } else {
-          "Not won yet"
+          <i>"Not won yet"</i>
         }
       </span>
     </span>

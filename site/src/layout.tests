@@ -1,6 +1,6 @@
 // Measures the page in Chromium, on screens from a small phone to a desktop.
 import test_tabs { BoundingBox, BrowserTab, css, open_blank_tab, wait }
-import ./helpers { busy_steps, rig, time_slider }
+import ./helpers { busy_steps, choose, play_out, rig, time_slider }
 import ./highlights
 import ./meal { Meal }
 import ./whale { Whale }
@@ -30,7 +30,7 @@ table Panel  | parts: Str {
   race       | "h2, .when, .score, .name, .change, .key"
   commentary | "h2, p"
   timeline   | ".play, .clock, .sum, .track, .marks span"
-  verdict    | ".headline, .detail"
+  verdict    | ".headline, .detail, .receipt"
 }
 
 fn is_inside(inner: BoundingBox, outer: BoundingBox) -> Bool {
@@ -192,4 +192,106 @@ test "an upright phone has room for the three sliders and the race at once" {
   tab = open_on((390, 700))
   scroll_to(tab, ".race")
   expect_in_sight(tab, (390, 700), ".race, .slider, .timeline", 5)
+}
+
+// These have the widest settings, bills and medals, and the last is a new best.
+fn spend_five_tries(tab: BrowserTab) {
+  for (oiliness, oxygen) in [(10, 100), (80, 5), (10, 5), (25, 15), (34, 17)] {
+    play_out(tab, Whale { tonnes: 150, oiliness, oxygen })
+  }
+}
+
+fn open_after_five_tries(screen: (Int, Int)) -> BrowserTab {
+  tab = open_on(screen)
+  choose(tab, "All You Can Eat")
+  spend_five_tries(tab)
+  tab
+}
+
+// Each part is inside the frame, and clear of the others.
+fn expect_to_hold(tab: BrowserTab, frame: Str, parts: Str) {
+  outer = tab.bounding_box(css(frame))
+  boxes = tab.bounding_boxes(css("{frame} :is({parts})"))
+  expect boxes.size > 1 and boxes.filter(box => not is_inside(box, outer)) == []
+  for i, box in boxes { expect boxes[..i].filter(other => other.overlaps(box)) == [] }
+  expect not tab.overflows_horizontally(css(frame))
+}
+
+test "nothing in a special or its menu is cut off, and no try moves a picture, on any screen" {
+  set_time_limit(2m)
+  screen = screens[each(0..screens.size)]
+  tab = open_on(screen)
+  choose(tab, "All You Can Eat")
+  before = places_on_page(tab)
+  spend_five_tries(tab)
+  tab.scroll_by(css(".clock"), 0.0, -2000.0)
+  expect places_on_page(tab) == before and not tab.overflows_horizontally(css("html"))
+  expect_legible(tab, :verdict)
+  expect_to_hold(tab, ".order", "h2, button")
+  expect_to_hold(tab, ".rig", ".name, .reading, .bill span, .small-print, details")
+  for row in 1..=5 {
+    expect_to_hold(tab, "li:nth-child({row}) .try", "b, .settings, .cost, .medal")
+  }
+
+  tab.click("Today's specials")
+  expect_in_sight(tab, screen, ".board", 1)
+  expect not tab.overflows_horizontally(css(".board"))
+  for row in 1..=6 {
+    tab.press("tab")
+    dish = "li:nth-child({row}) .dish"
+    expect tab.is_focused(css(dish))
+    expect_in_sight(tab, screen, dish, 1)
+    expect_to_hold(tab, dish, ".portrait, .title, .terms, .lock, .best")
+  }
+}
+
+test "Tab reaches every control of a special, and brings it into sight" {
+  set_time_limit(2m)
+  screen = each((320, 640), (390, 700), (844, 390), (1280, 650))
+  tab = open_after_five_tries(screen)
+  tab.focus("Today's specials")
+  for control in [Text(".order button"), "summary", ".tries .link"]
+      + List.filled_by(5, row => "li:nth-child({row + 1}) .try") {
+    tab.press("tab")
+    expect tab.is_focused(css(control))
+    expect_in_sight(tab, screen, "{control}, .timeline", 2)
+  }
+
+  for key in ["shift+tab", "enter"] { tab.press(key) }
+  expect tab.texts(css(".reading")) == ["150 tonnes", "25%", "15%"]
+}
+
+test "with five tries listed, Play brings the pictures into sight on a phone" {
+  set_time_limit(2m)
+  phone = phones[each(0..phones.size)]
+  tab = open_after_five_tries(phone)
+  for from in [-2000.0, 2000.0] {
+    tab.press_in(css("li:first-child .try"), "enter")
+    tab.scroll_by(css(".clock"), 0.0, from)
+    tab.tap("Play")
+    expect_in_sight(tab, phone, ".panel", 5)
+  }
+}
+
+test "an upright phone has room for the bill with the sliders and the race, and keeps the notice" {
+  set_time_limit(2m)
+  tab = open_after_five_tries((390, 700))
+  scroll_to(tab, "h1")
+  expect_in_sight(tab, (390, 700), ".order, .picker, .carcass, .timeline", 4)
+  scroll_to(tab, ".race")
+  expect_in_sight(tab, (390, 700), ".race, .commentary, .slider, .bill, .timeline", 7)
+  scroll_to(tab, ".disclaimer")
+  expect_in_sight(tab, (390, 700), ".try, .disclaimer b, .timeline", 7)
+}
+
+test "a small laptop has the sliders, the bill, Play and the pictures in sight, however it scrolls" {
+  set_time_limit(2m)
+  tab = open_after_five_tries((1280, 650))
+  tab.click("Stuck? Ask the coach")
+  for distance in [-2000.0, 2000.0] {
+    tab.scroll_by(css(".clock"), 0.0, distance)
+    expect_in_sight(tab, (1280, 650), ".slider, .bill, .panel", 9)
+  }
+
+  expect_in_sight(tab, (1280, 650), ".try, .disclaimer", 6)
 }

@@ -25,7 +25,7 @@ input::before, input::after { content: none }
 
 .portrait { width: 92px; height: 46px; margin-bottom: 4px; padding: 5px 18px 0; border-radius: 46px 46px 0 0; background: var(--ink) }
 
-.trophy {
+.trophy, .padlock {
   position: absolute;
   top: 5px;
   right: 5px;
@@ -45,9 +45,9 @@ input::before, input::after { content: none }
 .locked .choice:not(.chosen) { border-color: transparent; color: var(--faded-ink) }
 .locked .choice:not(.chosen) .portrait { filter: grayscale(1); opacity: 0.35 }
 .locked .portrait { width: 56px; height: 28px; margin-bottom: 2px; padding: 3px 10px 0 }
-.locked .trophy { top: -6px; right: -4px }
+.locked :is(.trophy, .padlock) { top: -5px; right: -4px; width: 1.375rem; height: 1.375rem }
+.padlock { left: -4px; background: var(--ink); color: var(--cream) }
 .locked input { cursor: not-allowed }
-.locked b { display: flex; align-items: center; gap: 2px }
 
 @media (max-width: 720px) {
   .picker { grid-template-columns: repeat(4, minmax(0, 1fr)); gap: 4px }

@@ -19,9 +19,8 @@ pub view Picker(is_locked: Bool) {
         />
         <span class="portrait"><Mascot team={team}/></span>
         if is_locked {
-          <b>
-            if team == game.backed { <Icon name={icons.lock}/> } {team.nickname}
-          </b>
+          <b>{team.nickname}</b>
+          if team == game.backed { <span class="padlock"><Icon name={icons.lock}/></span> }
         } else {
           <b>{team.label}</b>
           <small>"eat {team.food.label.lower_ascii()}"</small>

@@ -13,7 +13,19 @@
 }
 .won { background: var(--color) }
 .headline { font: italic 700 2em/1.15 var(--serif) }
-.receipt { width: fit-content; margin: 0.25em auto 0; padding: 0.1em 0.9em; border-radius: 1em; background: white; font-size: 1.1em; font-weight: 700 }
+
+.receipt {
+  position: relative;
+  width: fit-content;
+  margin: -0.3em auto 0;
+  padding: 0.2em 0.9em;
+  border-radius: 1em;
+  background: white;
+  color: var(--ink);
+  font-size: 1.15em;
+  font-weight: 700;
+  line-height: 1.3;
+}
 
 .bunting { position: absolute; inset: 3.4rem 0 auto; display: flex; gap: 3px; border-top: 2px solid var(--cream) }
 .bunting i { flex: 1; aspect-ratio: 1; background: var(--color); clip-path: polygon(0 0, 100% 0, 50% 100%) }
@@ -33,4 +45,11 @@
   .verdict { padding-top: 1.5rem; font-size: 0.7rem }
   .headline { font-size: 1.2rem }
   .bunting { top: 1.9rem }
+
+  /* Here the receipt lies in the mud, so that the skeleton can still be seen. */
+  .receipt { position: absolute; inset: auto 0 1.4rem }
+}
+
+@media (max-width: 359px) {
+  .receipt { bottom: 2.4rem }
 }

@@ -14,8 +14,8 @@ pub view Verdict(now: Instant, backed: Team, round: Round?, is_new_best: Bool) {
       <div class="banner team-{backed.name}" class.won={has_won}>
         <p class="headline">{headline(now.ledger.leaders(), backed)}</p>
         <p class="detail">{detail(now.ledger, backed, can_rig: round?.tries_left() != 0)}</p>
-        if round is some(played) { <Receipt round={played} is_new_best={is_new_best}/> }
       </div>
+      if round is some(played) { <Receipt round={played} is_new_best={is_new_best}/> }
     }
   </div>
 }
