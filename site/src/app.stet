@@ -1,4 +1,5 @@
 import ./advice { Advice }
+import ./bests
 import ./bill { Bill, Tries }
 import ./board { Order, SpecialsSign }
 import ./carcass { Carcass }
@@ -50,7 +51,7 @@ view Page() {
         now={game.now}
         backed={game.backed}
         round={game.round}
-        is_new_best={game.has_new_best}
+        is_new_best={bests.is_new}
       />
       <Queue now={game.now} backed={game.backed}/>
       <Race now={game.now} previous={game.previous_dinner} backed={game.backed}/>

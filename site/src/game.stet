@@ -1,6 +1,5 @@
 // The page's state, and every way in which it can change.
 import ./attempts { Attempts }
-import ./bests
 import ./clock { Tick, full_time }
 import ./highlights
 import ./meal { Meal }
@@ -16,9 +15,6 @@ data FreePlay { backed: Team, whale: Whale, tick: Tick, played: Attempts }
 var free = FreePlay { backed: :mats, whale: Whale {}, tick: 0, played: Attempts() }
 pub var round: Round? = none
 pub var is_playing = false
-
-// Whether a new best has been set since the clock last left the touchdown.
-pub var has_new_best = false
 
 // The sliders that have moved in free play and haven't been let go. Two fingers can hold two.
 var dragged = Set<Slider>()
@@ -167,13 +163,7 @@ fn run_to(to: Tick) {
 fn set_clock(to: Tick) {
   claim @round is none or identical(@free, old @free)
 
-  if @tick == 0 { @has_new_best = false }
   if edit @round is some(round) { round.run_to(to) } else { @free.tick = to }
-  if @round is some(round)
-      and round.medal() is not none
-      and bests.offer(round.special, round.bill()) {
-    @has_new_best = true
-  }
 }
 
 task run_clock {
