@@ -47,12 +47,7 @@ view Page() {
     </div>
     <div class="stage">
       <Carcass now={game.now}/>
-      <Verdict
-        now={game.now}
-        backed={game.backed}
-        round={game.round}
-        is_new_best={bests.is_new}
-      />
+      <Verdict now={game.now} backed={game.backed} round={game.round} is_new_best={bests.is_new}/>
       <Queue now={game.now} backed={game.backed}/>
       <Race now={game.now} previous={game.previous_dinner} backed={game.backed}/>
       <Commentary script={game.script} now={game.now}/>

@@ -11,6 +11,9 @@ import ./whale { Slider, Whale }
 
 data FreePlay { backed: Team, whale: Whale, tick: Tick, played: Attempts }
 
+fn FreePlay.outline(self) -> Whale? { @played.previous(@whale) }
+fn FreePlay.record(edit self) { @played.record(@whale) }
+
 // A round takes over the page, and free play waits underneath it.
 var free = FreePlay { backed: :mats, whale: Whale {}, tick: 0, played: Attempts() }
 pub var round: Round? = none
@@ -24,11 +27,7 @@ pub live whale = @round?.whale else @free.whale
 live tick: Tick = @round?.tick else @free.tick
 pub live shows_future = @round?.shows_future() else true
 
-pub live previous_whale = if @round is some(round) {
-  round.outline()
-} else {
-  @free.played.previous(@free.whale)
-}
+pub live previous_whale = if @round is some(round) { round.outline() } else { @free.outline() }
 
 pub live dinner = Meal(@whale)
 pub live script = highlights.find(@dinner)
@@ -37,9 +36,10 @@ pub live previous_dinner = @previous_whale.map(previous => Meal(previous))
 // The one instant that's on show, which the page hands to every picture.
 pub live now = @dinner.at(@tick)
 
+pub fn is_locked(slider: Slider) -> Bool { @round?.is_locked(slider) else false }
+
 pub fn start_round(special: Special) {
-  claim @backed == special.team and @whale == special.house and @tick == 0 and not @is_playing
-  claim @round?.tries_left() == 5 and @previous_whale is none
+  claim identical(@round, some(Round(special))) and not @is_playing
   claim identical(@free, old @free)
 
   @round = Round(special)
@@ -57,30 +57,26 @@ pub fn leave_round() {
 }
 
 pub fn back(team: Team) {
-  claim @backed == (if @round is none { team } else { old @backed })
-  claim @whale == old @whale and @tick == old @tick and identical(@free.played, old @free.played)
-  claim @round is none or identical(@free, old @free)
+  claim if @round is none { @free.backed == team } else { identical(@free, old @free) }
+  claim identical(@free, FreePlay { ..old @free, backed: @free.backed })
+  claim identical(@round, old @round)
 
   if @round is none { @free.backed = team }
 }
 
-pub fn is_locked(slider: Slider) -> Bool { @round?.is_locked(slider) else false }
-
 pub fn adjust(slider: Slider, setting: Int) {
-  claim if is_locked(slider) {
-    identical(@round, old @round)
-  } else {
-    @whale == (old @whale).adjusted(slider, setting)
+  claim if old @round is none {
+    @free.whale == (old @free.whale).adjusted(slider, setting) and @dragged.has(slider)
   }
 
-  claim if @round is none {
-    @tick == old @tick and identical(@free.played, old @free.played) and @dragged.has(slider)
-  } else {
-    identical(@free, old @free) and (is_locked(slider) or (@tick == 0 and not @is_playing))
+  claim identical(@free, FreePlay { ..old @free, whale: @free.whale })
+  claim if @round is some(round) {
+    identical(@free, old @free)
+      and (round.is_locked(slider) or (round.tick == 0 and not @is_playing))
   }
 
-  if is_locked(slider) { return }
   if edit @round is some(round) {
+    if round.is_locked(slider) { return }
     round.adjust(slider, setting)
     @is_playing = false
   } else {
@@ -89,16 +85,17 @@ pub fn adjust(slider: Slider, setting: Int) {
   }
 }
 
-// At fifty years, the end of the last drag settles on a whale. No drag in a round ends there.
+// At fifty years, the end of the last drag settles on a whale. A round has no need of that, since
+// only its clock can bring a whale there.
 pub fn let_go(slider: Slider) {
-  claim @whale == old @whale and @tick == old @tick
+  claim identical(@free, FreePlay { ..old @free, played: @free.played })
   claim every other: Slider {
     @dragged.has(other) == (other != slider and (old @dragged).has(other))
   }
 
-  claim @previous_whale == old @previous_whale
-  claim if @round is none and @tick == full_time and @dragged.is_empty() {
-    @free.played.is_latest(@whale)
+  claim @free.outline() == old @free.outline()
+  claim if @round is none and @free.tick == full_time and @dragged.is_empty() {
+    @free.played.is_latest(@free.whale)
   } else {
     identical(@free, old @free)
   }
@@ -108,16 +105,14 @@ pub fn let_go(slider: Slider) {
 }
 
 fn record_if_settled() {
-  if @round is none and @free.tick == full_time and @dragged.is_empty() {
-    @free.played.record(@free.whale)
-  }
+  if @round is none and @free.tick == full_time and @dragged.is_empty() { @free.record() }
 }
 
 pub fn serve(chosen: Whale) {
-  claim @whale == (if @round is none { chosen } else { old @whale }) and @tick == old @tick
-  claim @round is none or identical(@free, old @free)
+  claim if @round is none { @free.whale == chosen } else { identical(@free, old @free) }
+  claim @free.tick == old @free.tick and identical(@round, old @round)
   claim @free.played.previous(chosen) == old @free.played.previous(chosen)
-  claim if @round is none and @tick == full_time {
+  claim if @round is none and @free.tick == full_time {
     @free.played.is_latest(chosen)
   } else {
     identical(@free.played, old @free.played)
@@ -125,11 +120,11 @@ pub fn serve(chosen: Whale) {
 
   if @round is not none { return }
   @free.whale = chosen
-  if @free.tick == full_time { @free.played.record(chosen) }
+  if @free.tick == full_time { @free.record() }
 }
 
 pub fn bring_back(place: Int) {
-  claim @tick == 0 and not @is_playing and identical(@free, old @free)
+  claim @round?.tick == 0 and not @is_playing and identical(@free, old @free)
 
   edit current = @round else panic("only a round has tries")
   current.bring_back(place)
@@ -137,31 +132,39 @@ pub fn bring_back(place: Int) {
 }
 
 pub fn scrub(to: Tick) {
-  claim @tick == to and @whale == old @whale and @previous_whale == old @previous_whale
-  claim if @round is none { @free.played.is_latest(@whale) } else { identical(@free, old @free) }
-  claim @shows_future
+  claim if @round is some(round) {
+    round.tick == to and round.shows_future() and identical(@free, old @free)
+  } else {
+    @free.tick == to and @free.played.is_latest(@free.whale)
+  }
+
+  claim @free.whale == old @free.whale and @free.outline() == old @free.outline()
 
   @is_playing = false
-  run_to(to)
+  set_clock(to)
+  if @round is none { @free.record() }
 }
 
 pub fn play_or_pause() {
-  claim @whale == old @whale and @previous_whale == old @previous_whale
-  claim if @round is none { @free.played.is_latest(@whale) } else { identical(@free, old @free) }
-  claim @shows_future
+  claim if @round is some(round) {
+    round.shows_future() and identical(@free, old @free)
+  } else {
+    @free.played.is_latest(@free.whale)
+  }
 
+  claim @free.whale == old @free.whale and @free.outline() == old @free.outline()
+
+  set_clock(if @tick == full_time { 0 } else { @tick })
   @is_playing = not @is_playing
-  run_to(if @tick == full_time { 0 } else { @tick })
-}
-
-// The player moves the clock, which makes an attempt of the whale.
-fn run_to(to: Tick) {
-  set_clock(to)
-  if @round is none { @free.played.record(@free.whale) }
+  if @round is none { @free.record() }
 }
 
 fn set_clock(to: Tick) {
-  claim @round is none or identical(@free, old @free)
+  claim if @round is some(round) {
+    round.tick == to and round.shows_future() and identical(@free, old @free)
+  } else {
+    identical(@free, FreePlay { ..old @free, tick: to })
+  }
 
   if edit @round is some(round) { round.run_to(to) } else { @free.tick = to }
 }
