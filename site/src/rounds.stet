@@ -37,7 +37,9 @@ pub type Round {
   claim every current: Whale {
     if @played.previous(current) is some(outline) { is_tried(@special, @tries, outline) }
   }
-  // Nobody pays for a whale twice, or is left with one that they can't play.
+  // Nobody pays for the house whale, or for a whale twice, or is left with one that they can't
+  // play.
+  claim every spent in @tries { spent.whale != @special.house }
   claim every later in 0..@tries.size {
     every earlier in 0..later { @tries[earlier].whale != @tries[later].whale }
   }
@@ -46,6 +48,9 @@ pub type Round {
   claim @special.allows(@whale) and every spent in @tries { @special.allows(spent.whale) }
   claim every spent in @tries {
     spent.final is none or spent.final == final_ledger(spent.whale)
+  }
+  claim every spent in @tries {
+    if @tick == full_time and spent.whale == @whale { spent.final is not none }
   }
 
 fn is_tried(special: Special, tries: [Try], whale: Whale) -> Bool {
@@ -82,9 +87,8 @@ pub fn Round.is_locked(self, slider: Slider) -> Bool {
 
 // The medal of the whale on show, while the clock is at fifty years.
 pub fn Round.medal(self) -> Medal? {
-  claim if result is some(medal) {
-    @tick == full_time and @special.is_won_by(@whale) and medal == @special.medal(@bill())
-  }
+  spec has_won = @tick == full_time and @whale != @special.house and @special.is_won_by(@whale)
+  claim if has_won { result == @special.medal(@bill()) } else { result is none }
 
   if @tick != full_time { return none }
   (try @tries.first_where(spent => spent.whale == @whale)).medal(@special)
