@@ -51,7 +51,12 @@ view Page() {
       <Queue now={game.now} backed={game.backed}/>
       <Race now={game.now} previous={game.previous_dinner} backed={game.backed}/>
       <Commentary script={game.script} now={game.now}/>
-      <Timeline dinner={game.dinner} now={game.now} shows_future={game.shows_future}/>
+      <Timeline
+        dinner={game.dinner}
+        script={game.script}
+        now={game.now}
+        shows_future={game.shows_future}
+      />
     </div>
   </main>
 }

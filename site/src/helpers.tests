@@ -28,6 +28,10 @@ pub const busy_steps: List<(Whale, Int)> = [
 
 pub const time_slider = "Time since the whale landed"
 
+// The first whale's pennants.
+pub const bristles_lead = "Bristles take the lead: 5 years, 5 months"
+pub const borers_lead = "Borers take the lead: 18 years, 9 months"
+
 // The places on the timeline that the tests visit.
 pub table When | tick: Int {
   touchdown    | 0
@@ -67,6 +71,13 @@ pub fn listed(tab: BrowserTab) -> List<Text> {
 }
 
 pub fn press_try(tab: BrowserTab, number: Int) { tab.click(css("li:nth-child({number}) .try")) }
+
+// Each pennant's name, in the page's order.
+pub fn pennant_names(tab: BrowserTab) -> List<Text> {
+  List.filled_by(tab.count(css(".pennant")), place => {
+    tab.name_of(css(".pennant:nth-child({place + 1})"))
+  })
+}
 
 pub fn teams_with_trophies(tab: BrowserTab) -> List<Team> {
   Team.all.filter(team => tab.count(css(".team-{team.name} .trophy")) == 1)

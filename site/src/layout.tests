@@ -1,6 +1,6 @@
 // Measures the page in Chromium, on screens from a small phone to a desktop.
 import test_tabs { BoundingBox, BrowserTab, css, open_blank_tab, wait }
-import ./helpers { busy_steps, choose, play_out, rig, time_slider }
+import ./helpers { borers_lead, bristles_lead, busy_steps, choose, play_out, rig, time_slider }
 import ./highlights
 import ./meal { Meal }
 import ./whale { Whale }
@@ -29,7 +29,7 @@ table Panel  | parts: Str {
   queue      | "h2, .when, .name, .doing"
   race       | "h2, .when, .score, .name, .change, .key"
   commentary | "h2, p"
-  timeline   | ".play, .clock, .sum, .track, .marks span"
+  timeline   | ".play, .clock, .sum, .pennants, .track, .marks span"
   verdict    | ".headline, .detail, .receipt"
 }
 
@@ -113,7 +113,7 @@ test "Tab reaches every control, and brings it into sight, on any screen" {
     "Today's specials", "Bacterial mats", "Whale size", "Oil in the bones", "Oxygen in the water",
     "Stuck? Ask the coach", "Rig it for me",
   ]
-  for control in menu + ["Play", time_slider] {
+  for control in menu + ["Play", time_slider, bristles_lead, borers_lead] {
     tab.press("tab")
     expect tab.is_focused(control)
     box = tab.bounding_box(control)
@@ -126,8 +126,12 @@ test "Tab reaches every control, and brings it into sight, on any screen" {
 test "using a phone's timeline doesn't scroll the pictures away" {
   tab = open_on((360, 740))
   carcass = tab.bounding_box(css(".carcass"))
-  for key in ["shift+tab", "right", "shift+tab"] { tab.press(key) }
-  expect tab.is_focused("Play") and tab.value(time_slider) == "1"
+  for key in ["shift+tab", "shift+tab", "enter", "shift+tab", "right", "shift+tab"] {
+    tab.press(key)
+  }
+
+  // That's one step after the bristles' pennant.
+  expect tab.is_focused("Play") and tab.value(time_slider) == "150"
   expect tab.bounding_box(css(".carcass")) == carcass
 }
 

@@ -6,6 +6,9 @@
   gap: 0 14px;
   padding: 10px 14px 6px;
   --thumb: 20px;
+  --pennant: 24px;
+  --track: 44px;
+  --slack: 0px;
 }
 
 .play {
@@ -30,8 +33,21 @@
 .eaten { --color: conic-gradient(var(--hagfish) 25%, var(--bristles) 0 50%, var(--borers) 0 75%, var(--mats) 0) }
 polygon, rect { fill: var(--color) }
 
-.track { grid-column: 1 / -1; position: relative; height: 62px; margin-top: 8px }
-.bands { position: absolute; inset: 4px calc(var(--thumb) / 2); overflow: hidden; border-radius: 6px }
+/* The bunting has a row to itself, whose height doesn't depend on what hangs there. */
+.pennants { grid-area: 2 / 1 / auto / -1; position: relative; height: var(--pennant); margin: 2px calc(var(--thumb) / 2) 0 }
+.pennants::before { content: ""; position: absolute; inset: 4px 0 auto; border-top: 2px solid var(--cream); opacity: 0.4 }
+.pennant { position: absolute; top: 0; width: var(--pennant); height: 100%; translate: -50%; cursor: pointer }
+.pennant::before {
+  content: "";
+  position: absolute;
+  inset: 4px 2px 0;
+  border-top: 2px solid var(--cream);
+  background: var(--color);
+  clip-path: polygon(0 0, 100% 0, 50% 100%);
+}
+
+.track { grid-column: 1 / -1; position: relative; height: var(--track) }
+.bands { position: absolute; inset: 2px calc(var(--thumb) / 2); overflow: hidden; border-radius: 6px }
 .bands svg { display: block; width: 100%; height: 100% }
 .untried { background: #56688c }
 
@@ -49,7 +65,7 @@ input {
   position: absolute;
   inset: 0;
   width: 100%;
-  height: 100%;
+  height: calc(100% + var(--slack));
   margin: 0;
   background: none;
   overflow: visible;
@@ -63,7 +79,7 @@ input::-webkit-slider-runnable-track { height: 100%; background: none }
 input::-webkit-slider-thumb {
   appearance: none;
   width: var(--thumb);
-  height: 100%;
+  height: var(--track);
   margin: 0;
   border: 2px solid var(--ink);
   border-radius: 10px;
@@ -73,7 +89,8 @@ input::-webkit-slider-thumb {
 input::-moz-range-thumb {
   box-sizing: border-box;
   width: var(--thumb);
-  height: 100%;
+  height: var(--track);
+  transform: translateY(calc(var(--slack) / -2));
   border: 2px solid var(--ink);
   border-radius: 10px;
   background: var(--grip);
@@ -92,18 +109,20 @@ input::-moz-range-thumb {
   .timeline { position: sticky; bottom: 0; box-shadow: 0 -4px 14px var(--abyss) }
 }
 
+/* A phone's track is thin, so a finger can also drag it by the slack below, where the years are. */
 @media (max-width: 720px), (max-width: 1060px) and (max-height: 500px) {
-  .timeline { padding: 5px 14px 2px; background: var(--abyss); box-shadow: none; line-height: 1.25 }
-  .play { height: 2rem; min-height: 0 }
-  .track { height: 2.125rem; margin-top: 0 }
-  .marks { height: 0.95rem }
+  .timeline { --track: 24px; --slack: 10px; padding: 0 14px; background: var(--abyss); box-shadow: none; line-height: 1 }
+  .play { height: 1.875rem; min-height: 0 }
+  .timeline .play:focus-visible { outline-color: var(--ink); outline-offset: -4px }
+  .pennants { margin-top: 0 }
+  .marks { height: 0.75rem; pointer-events: none }
   .future span { font-size: 0.9rem }
 }
 
 @media (max-width: 720px) {
   .timeline { grid-template-columns: auto minmax(0, 1fr); box-shadow: 0 -2px var(--abyss) }
   .clock { font-size: min(1.45rem, 5.5vw) }
-  .sum { grid-area: 4 / 1 / auto / -1; margin: 0 -14px; text-align: center }
+  .sum { grid-area: 5 / 1 / auto / -1; margin: 0 -14px; line-height: 0.875rem; text-align: center }
 }
 
 @media (max-width: 359px) {
@@ -112,7 +131,7 @@ input::-moz-range-thumb {
 
 @media (min-width: 721px) and (max-width: 1060px) and (max-height: 500px) {
   .timeline { border-radius: 0 }
-  .play { grid-row: 1 / 4; height: 2.75rem }
-  .clock { padding-left: calc(var(--thumb) / 2); font-size: 1.2rem }
-  .track, .marks { grid-column: 2 / -1 }
+  .play { grid-row: 1 / 5; height: 2.75rem }
+  .clock { padding-left: calc(var(--thumb) / 2); font-size: 1rem }
+  .pennants, .track, .marks { grid-column: 2 / -1 }
 }

@@ -3,13 +3,15 @@
 import icons { Icon }
 import ./clock { Tick, full_time }
 import ./game
+import ./highlights { Highlight }
 import ./ledger { Ledger, percent, whole_whale }
 import ./meal { Instant, Meal }
+import ./pennants { Pennant }
 import ./teams { Team }
 
 const marks: List<Tick> = [0, 52, 104, 143, 208, 248, 288, 328, 368]
 
-pub view Timeline(dinner: Meal, now: Instant, shows_future: Bool) {
+pub view Timeline(dinner: Meal, script: [Highlight], now: Instant, shows_future: Bool) {
   <section id="timeline" class="timeline panel" aria-label="Timeline">
     <PlayButton is_over={now.is_full_time()}/>
     <p class="clock">{clock.describe(now.tick)}</p>
@@ -34,6 +36,11 @@ pub view Timeline(dinner: Meal, now: Instant, shows_future: Bool) {
         value={now.tick}
         on.input={game.scrub(value)}
       />
+    </div>
+    <div class="pennants">
+      if shows_future {
+        for pennant in pennants.find(script) { <PennantButton pennant={pennant}/> }
+      }
     </div>
     <div class="marks" aria-hidden="true">
       for mark in marks {
@@ -70,6 +77,15 @@ view PlayButton(is_over: Bool) {
       "Play"
     }
   </button>
+}
+
+view PennantButton(pennant: Pennant) {
+  <button
+    class="pennant plain team-{pennant.team.name}"
+    style.left="{along(pennant.tick)}%"
+    aria-label={pennant.name()}
+    on.click={game.scrub(pennant.tick)}
+  ></button>
 }
 
 view Sum(whole: Ledger) {
