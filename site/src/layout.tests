@@ -1,5 +1,5 @@
 // Measures the page in Chromium, on screens from a small phone to a desktop.
-import test_tabs { BoundingBox, BrowserTab, css, open_blank_tab, wait }
+import test_tabs { BoundingBox, BrowserTab, css, open_blank_tab, role, wait }
 import ./helpers { borers_lead, bristles_lead, busy_steps, choose, play_out, rig, time_slider }
 import ./highlights
 import ./meal { Meal }
@@ -113,7 +113,8 @@ test "Tab reaches every control, and brings it into sight, on any screen" {
     "Today's specials", "Bacterial mats", "Whale size", "Oil in the bones", "Oxygen in the water",
     "Stuck? Ask the coach", "Rig it for me",
   ]
-  for control in menu + ["Play", time_slider, bristles_lead, borers_lead] {
+  pennants = [bristles_lead, borers_lead].map(name => role(:button, name))
+  for control in menu + ["Play", time_slider] + pennants {
     tab.press("tab")
     expect tab.is_focused(control)
     box = tab.bounding_box(control)

@@ -1,4 +1,4 @@
-import test_tabs { css, open_tab, wait }
+import test_tabs { css, open_tab, role, wait }
 import ./helpers {
   borers_lead, bristles_lead, choose, drag_to, listed, outline, pennant_names, play_out, press_try,
   rig, teams_with_trophies, tenths, text_of, time_slider,
@@ -81,11 +81,11 @@ test "the keys reach and press a house whale's pennants, which cost no try" with
   tab.focus(time_slider)
   for name in flown {
     tab.press("tab")
-    expect tab.is_focused(name)
+    expect tab.is_focused(role(:button, name))
   }
 
   tab.press(each("enter", "space"))
-  expect tenths(tab, ".score") == [164, 196, 71, 197] and tab.is_focused(flown[1])
+  expect tenths(tab, ".score") == [164, 196, 71, 197] and tab.is_focused(role(:button, flown[1]))
   expect text_of(tab, ".bill").ends_with("Tries left 5")
 }
 
@@ -116,4 +116,17 @@ test "a special's whale has no pennants until a try is spent on it" with test_ta
   expect pennant_names(tab) == [bristles_lead, borers_lead]
   tab.type("Oxygen in the water", "20")
   expect pennant_names(tab) == []
+}
+
+test "a mouse that rests on a pennant shows its name" with test_tabs {
+  tab = open_tab("/")
+  for name in [borers_lead, bristles_lead] {
+    tab.hover(name)
+    wait(1s)
+    expect tab.texts(role(:tooltip)) == [name]
+  }
+
+  tab.hover("Play")
+  wait(1s)
+  expect tab.count(role(:tooltip)) == 0
 }

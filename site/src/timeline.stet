@@ -1,6 +1,7 @@
 // The fifty years to drag through. Its track is always one whale tall: what's eaten piles up from
 // the bottom, what has drifted away hangs from the top, and what remains is between them.
 import icons { Icon }
+import widgets/tooltips { Tooltips }
 import ./clock { Tick, full_time }
 import ./game
 import ./highlights { Highlight }
@@ -50,6 +51,7 @@ pub view Timeline(dinner: Meal, script: [Highlight], now: Instant, shows_future:
         </span>
       }
     </div>
+    <Tooltips/>
   </section>
 }
 
@@ -84,6 +86,8 @@ view PennantButton(pennant: Pennant) {
     class="pennant plain team-{pennant.team.name}"
     style.left="{along(pennant.tick)}%"
     aria-label={pennant.name()}
+    data-tip={pennant.name()}
+    data-tip-side="top"
     on.click={game.scrub(pennant.tick)}
   ></button>
 }
