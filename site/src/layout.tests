@@ -1,6 +1,8 @@
 // Measures the page in Chromium, on screens from a small phone to a desktop.
 import test_tabs { BoundingBox, BrowserTab, css, open_blank_tab, role, wait }
-import ./helpers { borers_lead, bristles_lead, busy_steps, choose, play_out, rig, time_slider }
+import ./helpers {
+  borers_lead, bristles_lead, busy_steps, choose, play_out, rig, tenths, text_of, time_slider,
+}
 import ./highlights
 import ./meal { Meal }
 import ./whale { Whale }
@@ -299,4 +301,73 @@ test "a small laptop has the sliders, the bill, Play and the pictures in sight, 
   }
 
   expect_in_sight(tab, (1280, 650), ".try, .disclaimer", 6)
+}
+
+// A search of every whale found none with more than two pennants, or with two closer than these.
+const closest_pennants = Whale { tonnes: 60, oiliness: 10, oxygen: 100 }
+const last_step_pennant = Whale { tonnes: 135, oiliness: 47, oxygen: 48 }
+
+test "a pennant is big enough, covers nothing and moves nothing, on any screen" {
+  set_time_limit(2m)
+  tab = open_on(screens[each(0..screens.size)])
+  rig(tab, Whale { oxygen: 24 })
+  expect tab.count(css(".pennant")) == 0
+  (places, height) = (places_on_page(tab), tab.bounding_box(css(".timeline")).height)
+  for whale in [closest_pennants, last_step_pennant] {
+    rig(tab, whale)
+    expect tab.bounding_boxes(css(".pennant")).map(box => min(box.width, box.height) >= 24.0)
+      == [true, true]
+    expect_to_hold(tab, ".timeline", ".pennant, .play, .clock, .sum, .future span, .marks span")
+    expect_to_hold(tab, ".timeline", ".pennant, input")
+    expect places_on_page(tab) == places and tab.bounding_box(css(".timeline")).height == height
+  }
+}
+
+test "the handle lines up with a pennant, and a finger can have either, on any screen" {
+  set_time_limit(2m)
+  tab = open_on(screens[each(0..screens.size)])
+  rig(tab, closest_pennants)
+  for (team, tick) in [("bristles", 149), ("borers", 208)] {
+    pennant = css(".pennant.team-{team}")
+
+    // The handle is just past the pennant, as it is after a drag that missed.
+    for (x, y) in [(1.0, 1.0), (23.0, 23.0)] {
+      tab.type(time_slider, "{tick + 2}")
+      tab.finger_down(pennant, x, y)
+      tab.finger_up()
+      expect tab.value(time_slider) == "{tick}"
+    }
+
+    middle = tab.bounding_box(pennant).x + 12.0
+    expect (tab.bounding_box(css(".future")).x - middle).abs() < 0.5
+    handle = middle - tab.bounding_box(time_slider).x
+    tab.finger_down(time_slider, handle, 12.0)
+    expect ((tab.value(time_slider).to_int() else panic("odd time")) - tick).abs() <= 1
+    tab.finger_move(time_slider, 0.0, 12.0)
+    tab.finger_up()
+    expect tab.value(time_slider) == "0"
+  }
+}
+
+test "on a phone, Play brings both pennants into sight, and a tap stops the clock at one" {
+  phone = phones[each(0..phones.size)]
+  tab = open_on(phone)
+  tab.tap("Play")
+  wait(1s)
+  expect_in_sight(tab, phone, ".panel", 5)
+  expect_in_sight(tab, phone, ".pennant, .remark", 3)
+  tab.tap(bristles_lead)
+  wait(2s)
+  expect text_of(tab, ".clock") == "5 years, 5 months" and text_of(tab, ".play") == "Play"
+  expect tenths(tab, ".score") == [199, 200, 50, 13]
+  expect_in_sight(tab, phone, ".panel", 5)
+  expect tab.count(role(:tooltip)) == 0
+}
+
+test "a finger can drag a phone's thin track by the years below it" {
+  tab = open_on(phones[each(0..phones.size)])
+  tab.finger_down(time_slider, 10.0, 32.0)
+  tab.finger_move(time_slider, tab.bounding_box(time_slider).width, 32.0)
+  tab.finger_up()
+  expect text_of(tab, ".clock") == "50 years"
 }

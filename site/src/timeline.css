@@ -34,7 +34,7 @@
 polygon, rect { fill: var(--color) }
 
 /* The bunting has a row to itself, whose height doesn't depend on what hangs there. */
-.pennants { grid-area: 2 / 1 / auto / -1; position: relative; height: var(--pennant); margin: 2px calc(var(--thumb) / 2) 0 }
+.pennants { grid-area: 2 / 1 / auto / -1; position: relative; height: var(--pennant); margin: 0 calc(var(--thumb) / 2) 2px }
 .pennants::before { content: ""; position: absolute; inset: 4px 0 auto; border-top: 2px solid var(--cream); opacity: 0.4 }
 .pennant { position: absolute; top: 0; width: var(--pennant); height: 100%; translate: -50%; cursor: pointer }
 .pennant::before {
@@ -114,7 +114,7 @@ input::-moz-range-thumb {
   .timeline { --track: 24px; --slack: 10px; padding: 0 14px; background: var(--abyss); box-shadow: none; line-height: 1 }
   .play { height: 1.875rem; min-height: 0 }
   .timeline .play:focus-visible { outline-color: var(--ink); outline-offset: -4px }
-  .pennants { margin-top: 0 }
+  .pennants { margin-bottom: 0 }
   .marks { height: 0.75rem; pointer-events: none }
   .future span { font-size: 0.9rem }
 }
