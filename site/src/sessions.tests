@@ -1,21 +1,23 @@
-// Plays long sessions of a special at random, beside a plain model of the ticket's rules.
+// Plays long sessions at random, beside a plain model of a special's rules or a second browser.
 import random
-import test_tabs { BrowserTab, css, open_tab }
-import ./helpers { choose, listed, on_show, outline, press_try, text_of, time_slider }
+import test_tabs { BrowserTab, css, open_tab, wait }
+import ./helpers { choose, listed, on_show, outline, press_try, rig, text_of, time_slider }
+import ./highlights
+import ./meal { Meal }
 import ./pictures { expect_one_instant }
 import ./whale { Whale }
 
 with test_tabs
 
 // With so few whales, a session often comes back to one. There's one more than a round can try.
-table Air     | oxygen: Int | bill: Int | result: Str      | wins: Bool {
-  house       | 90          | 0         | ""               | false
-  losing      | 30          | 60        | "−2.1"           | false
-  level       | 24          | 66        | "±0.0"           | false
-  gold        | 20          | 70        | "+1.3 | Gold"    | true
-  silver      | 19          | 71        | "+1.6 | Silver"  | true
-  last_silver | 8           | 82        | "+8.7 | Silver"  | true
-  bronze      | 7           | 83        | "+10.6 | Bronze" | true
+table Air     | oxygen: Int | bill: Int | result: Str      | wins: Bool | pennants: Int {
+  house       | 90          | 0         | ""               | false      | 2
+  losing      | 30          | 60        | "−2.1"           | false      | 0
+  level       | 24          | 66        | "±0.0"           | false      | 0
+  gold        | 20          | 70        | "+1.3 | Gold"    | true       | 1
+  silver      | 19          | 71        | "+1.6 | Silver"  | true       | 1
+  last_silver | 8           | 82        | "+8.7 | Silver"  | true       | 1
+  bronze      | 7           | 83        | "+10.6 | Bronze" | true       | 1
 }
 
 type Model {
@@ -43,6 +45,8 @@ fn expect_to_match(tab: BrowserTab, model: Model) {
   expect text_of(tab, ".bill") == "Bill {model.air.bill} Par 67 Tries left {5 - model.tries.size}"
   expect tab.is_disabled("Oxygen in the water") == (model.tries.size == 5)
   expect (tab.count(css(".bands svg")) == 1) == model.history.has(model.air)
+  expect tab.count(css(".pennant"))
+    == (if model.history.has(model.air) { model.air.pennants } else { 0 })
   expect outline(tab).map(whale => Int(whale.oxygen))
     == model.history.last_where(air => air != model.air)?.oxygen
   expect listed(tab) == model.tries.map(air => {
@@ -83,7 +87,7 @@ test "a round follows the model, and never shows the future of a sixth whale" {
       }
 
       expect_to_match(tab, model)
-      if tab.count(css(".bands svg, .plate")) > 0 { foreseen.add(on_show(tab)) }
+      if tab.count(css(".bands svg, .plate, .pennant")) > 0 { foreseen.add(on_show(tab)) }
       if outline(tab) is some(whale) { foreseen.add(whale) }
       if model.tries.size == 5 { steps_when_locked += 1 }
     }
@@ -97,4 +101,45 @@ test "a round follows the model, and never shows the future of a sixth whale" {
   best = winning_bills.min() else panic("this session never won")
   tab.click("Today's specials")
   expect tab.texts(css(".best"))[0].ends_with("Your best bill is {best}")
+}
+
+test "pressing a pennant leaves the game just as dragging to its step would" {
+  set_time_limit(4m)
+  (seed, is_special) = (each(1, 2), each(false, true))
+  var dice = random.new(seed), presses = 0
+  (pressed, dragged) = (open_tab("/", browser: "presses"), open_tab("/", browser: "drags"))
+  tabs = [pressed, dragged]
+  for tab in tabs {
+    if is_special {
+      choose(tab, "Hold Your Breath")
+    } else {
+      rig(tab, Whale { tonnes: 135, oiliness: 47 })
+    }
+  }
+
+  while presses < 8 {
+    match dice.below(4) {
+      0 => {
+        // In free play, the first of these has a pennant at fifty years.
+        oxygen = [48, 90, 20, 8][dice.below(4)]
+        for tab in tabs { tab.type("Oxygen in the water", "{oxygen}") }
+      }
+      1 => for tab in tabs { tab.click(css(".play")) }
+      2 => for tab in tabs { tab.type(time_slider, "368") }
+      else => {
+        if pressed.count(css(".pennant")) == 0 { continue }
+        calls = highlights.find(Meal(on_show(dragged))).filter(told => told.event is :takes_lead(_))
+        place = dice.below(calls.size)
+        pressed.click(css(".pennant:nth-child({place + 1})"))
+        for tick in [calls[place].tick - 1, calls[place].tick] {
+          dragged.type(time_slider, "{tick}")
+        }
+
+        presses += 1
+      }
+    }
+
+    wait(200ms)
+    expect pressed.screen() == dragged.screen() and outline(pressed) == outline(dragged)
+  }
 }
