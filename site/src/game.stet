@@ -139,6 +139,7 @@ pub fn scrub(to: Tick) {
   }
 
   claim @free.whale == old @free.whale and @free.outline() == old @free.outline()
+  claim not @is_playing
 
   @is_playing = false
   set_clock(to)

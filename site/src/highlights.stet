@@ -53,8 +53,29 @@ spec fn is_ahead(now: Instant, team: Team) -> Bool {
   }
 }
 
+// A team takes the lead when it's alone in front, and the last team to have been so is a rival.
+pub spec fn takes_the_lead(dinner: Meal, team: Team, tick: Tick) -> Bool {
+  tick > 0
+    and is_ahead(dinner.at(tick), team)
+    and any rival: Team { rival != team and was_last_ahead(dinner, rival, tick - 1) }
+}
+
+spec fn was_last_ahead(dinner: Meal, team: Team, tick: Tick) -> Bool {
+  now = dinner.at(tick)
+  if any leader: Team { is_ahead(now, leader) } { return is_ahead(now, team) }
+  tick > 0 and was_last_ahead(dinner, team, tick - 1)
+}
+
 pub fn find(dinner: Meal) -> List<Highlight> {
   claim every told in result { is_true_of(told.event, dinner.at(told.tick)) }
+
+  // Every change of lead is called at its very step, and at no other.
+  claim every step: Tick {
+    every team: Team {
+      result.has(Highlight { tick: step, event: :takes_lead(team) })
+        == takes_the_lead(dinner, team, step)
+    }
+  }
 
   // They're in order of time, from the touchdown to the result.
   claim every i in 1..result.size { result[i - 1].tick <= result[i].tick }
@@ -68,6 +89,14 @@ pub fn find(dinner: Meal) -> List<Highlight> {
       told.tick < tick and is_true_of(told.event, dinner.at(told.tick))
     }
 
+    invariant every team: Team { (leader == team) == was_last_ahead(dinner, team, tick - 1) }
+    invariant every step: Tick {
+      every team: Team {
+        found.has(Highlight { tick: step, event: :takes_lead(team) })
+          == (step < tick and takes_the_lead(dinner, team, step))
+      }
+    }
+
     now = dinner.at(tick)
     var events = changes(dinner.at(tick - 1), now)
 
@@ -78,14 +107,26 @@ pub fn find(dinner: Meal) -> List<Highlight> {
     }
 
     if milestone(now) is some(event) { events.push(event) }
-    for event in events { found.push(Highlight { tick, event }) }
+    prove every team: Team {
+      events.has(:takes_lead(team)) == takes_the_lead(dinner, team, tick)
+    }
+
+    spec earlier = found
+    for at, event in events {
+      invariant every told: Highlight {
+        found.has(told)
+          == (earlier.has(told) or (told.tick == tick and events[..at].has(told.event)))
+      }
+
+      found.push(Highlight { tick, event })
+    }
   }
 
   found
 }
 
 fn changes(before: Instant, now: Instant) -> List<Event> {
-  claim every event in result { is_true_of(event, now) }
+  claim every event in result { is_true_of(event, now) and event is not :takes_lead(_) }
 
   var events = List<Event>()
   if is_half_gone(now, :flesh) and not is_half_gone(before, :flesh) { events.push(:ribs_showing) }
