@@ -1,7 +1,7 @@
 import test_tabs { css, open_tab, role, wait }
 import ./helpers {
   borers_lead, bristles_lead, choose, drag_to, listed, outline, pennant_names, play_out, press_try,
-  rig, teams_with_trophies, tenths, text_of, time_slider,
+  rig, survey, teams_with_trophies, tenths, text_of, time_slider,
 }
 import ./whale { Whale }
 
@@ -21,6 +21,14 @@ test "neither the first bite nor drawing level has a pennant" {
   expect Meal(Whale { oxygen: 24 }).winners() == [:hagfish, :mats]
   expect names(Whale { oxygen: 24 }) == []
   expect names(Whale { tonnes: 15, oiliness: 60, oxygen: 70 }) == []
+}
+
+// layout.tests measures a pair that are 59 steps apart.
+test "pennants are in order of time, and never closer than the pair that's measured" {
+  for whale in survey() {
+    flown = find(highlights.find(Meal(whale)))
+    for i in 1..flown.size { expect flown[i].tick - flown[i - 1].tick >= 59 }
+  }
 }
 
 test "pressing a pennant during play stops the clock at its step" with test_tabs {
