@@ -36,3 +36,32 @@ Two bugs, both in scrolling with a finger. They were seen in the built page in C
 - Play in real time, a reload, leaving the page and coming back, and damaged saved trophies.
 
 No other browser was at hand.
+
+## 2027-01-08, a second look, of 36f8354
+
+One small bug, with a larger font. No wrong figure, lost win or panic turned up. The code hasn't changed since the review above, so its two bugs are still open, and matter more. All of this was seen in the built page in Chromium, with simulated screens, touch and settings.
+
+### 1. With a larger font, the queue's words are printed over each other
+
+- **Input.** Raise the browser's default font size from 16 to 20 pixels, leaving the zoom at 100%. In a window of 1280 by 720, take the first whale to 15 weeks.
+- **The right answer.** "8,062 kg a year" and "765 kg a year" can each be read, as they can at 16 pixels. The page follows this setting, and those who raise it are the least able to read jumbled words.
+- **What it did.** The two ran together, with the 7 printed over the end of "year". Later the timeline grew 10 pixels, at 1 year, 1 month, and the carcass and the race shrank to make room.
+- At 24 pixels, the teams' names overlap from the touchdown, at 1280 by 720 and at 1366 by 650. At 1920 by 1000 the queue is fine at both sizes.
+
+### For the owner to decide
+
+- **In high-contrast mode, nothing shows which team you've backed** until the verdict. With forced colors, dark or light, the four cards look the same, and no name is marked in the queue or the race. The sliders lose their rails, and the pennants are empty squares with no team's color.
+- **On a small phone held sideways, Play scrolls the race out of sight.** At 667 by 375, scroll to the race and press Play. The page jumps to the carcass and half of the queue, with no race or commentary. README.md only promises them all at 844 by 390.
+- **A win reached by the keys during play may never become the outline.** On the first whale, press Play, key the oxygen down to 15%, and watch the mats win. Then move the oxygen again, by key or mouse. The outline is still (60, 50%, 90%). That follows README.md's rule that key presses are one drag, but the player did watch that whale to the end.
+- **A trophy can be won in passing.** At fifty years on the first whale, drag the oxygen to 15% and back to 90% without letting go. The mats keep a trophy, though the drag made no attempt and they've lost the whale on show. Going round the teams with the arrow keys earns one too.
+- **Holding the timeline's handle doesn't stop the clock** until the mouse moves. Held still for three seconds of play, it ran from 1 week to 28.
+- **A double tap on a special can reach the page behind the menu.** At 844 by 390, one on Small Portions began the round at 64 tonnes, with a bill of 36. No try was spent.
+
+### Tried, with nothing found
+
+- All 57,201 whales of the specials, read off the built page, since the test of par runs as native code. Each special's smallest winning bill is its par.
+- The queue at every step of 200 whales. The speeds on show are in order, and over fifty years they add up to each team's score, to within 0.35 of a point.
+- Every oxygen, on 48 pairs of size and oil. Thinner air never raises the borers' score.
+- Trophies and bests after Back, with and without the browser's cache of pages, in a frozen tab while another wins, on a reload at the instant of a win, and after clearing the site's data with the page open.
+- Words cut off or overlapping, and panels that move, through three whales on 25 touch screens, from phones to large tablets. Only the sum was cut off, and only at 280 pixels wide.
+- Letting go of a slider outside the window, taps on the sliders, the other mouse buttons, double clicks, Escape twice, turning the phone during play, a processor six times slower, dark mode, and the controls' names for a screen reader.
