@@ -1,4 +1,5 @@
 // Scrolls, taps and drags with a finger, in Chromium.
+import random
 import test_tabs { BrowserTab, css, open_blank_tab, wait }
 import ./helpers {
   choose, drag_to, listed, on_show, outline, position, teams_with_trophies, tenths, text_of,
@@ -11,8 +12,8 @@ with test_tabs
 const touch_screens: List<(Int, Int)> = [(390, 700), (844, 390), (820, 700)]
 const swipe_length = 144.0
 
-fn open_on(screen: (Int, Int)) -> BrowserTab {
-  tab = open_blank_tab()
+fn open_on(screen: (Int, Int), browser: Str = "tab") -> BrowserTab {
+  tab = open_blank_tab(browser: browser)
   tab.add_touch_screen()
   tab.visit("/")
   tab.set_reduced_motion(true)
@@ -118,4 +119,106 @@ test "scrolling from the timeline doesn't pause play" {
   expect text_of(tab, ".play") == "Pause" and text_of(tab, ".clock") == "1 week"
   wait(600ms)
   expect text_of(tab, ".clock") == "2 weeks"
+}
+
+// In the second and third, the whale on show isn't an attempt yet.
+type Scene = playing | rigged_at_ten_years | keyed_at_fifty_years | untried | finished_try
+
+fn open_at(scene: Scene, browser: Str) -> BrowserTab {
+  tab = open_on((390, 700), browser: browser)
+  match scene {
+    :playing => tab.tap("Play")
+    :rigged_at_ten_years => {
+      drag_to(tab, :year_10)
+      tab.type("Oil in the bones", "70")
+    }
+    :keyed_at_fifty_years => {
+      drag_to(tab, :year_50)
+      tab.press_in("Oil in the bones", "right")
+    }
+    :untried | :finished_try => {
+      choose(tab, "Hold Your Breath")
+      tab.type("Oxygen in the water", "20")
+      if scene == :finished_try { drag_to(tab, :year_50) }
+    }
+  }
+
+  tab
+}
+
+// Whatever can be pressed or moved, including any control that's added later.
+const controls = "input, button, summary"
+
+test "a swipe from any control scrolls, and leaves the game as it is in a browser that's left alone" {
+  set_time_limit(3m)
+  scene = Scene.all[each(0..Scene.all.size)]
+  var dice = random.new(Int(scene))
+  (tab, untouched) = (open_at(scene, "swipes"), open_at(scene, "rests"))
+  page = css("main")
+  for i in 0..tab.bounding_boxes(css(controls)).size {
+    scroll_to_top(tab)
+    tab.scroll_by(css(".clock"), 0.0, (tab.bounding_boxes(css(controls))[i].y - 350.0).floor())
+    (box, before) = (tab.bounding_boxes(css(controls))[i], scrolled(tab))
+    x = box.x + 1.0 + (box.width - 2.0) * dice.float()
+    y = box.y + before + 1.0 + (box.height - 2.0) * dice.float()
+    has_room_below = tab.bounding_box(page).height - before > 700.0 + swipe_length
+    down = if has_room_below { -min(swipe_length, box.y) } else { swipe_length }
+    always(
+      () => tab.screen() == untouched.screen(),
+      () => {
+        // A finger wobbles as it lands, and seldom goes quite straight.
+        tab.finger_down(page, x, y)
+        tab.finger_move(page, x + 12.0 * dice.float() - 6.0, y)
+        tab.finger_move(page, (x + down * (dice.float() - 0.5)).clamp(0.0, 389.0), y + down)
+        if dice.below(4) == 0 { tab.cancel_touch() } else { tab.finger_up() }
+      },
+    )
+
+    expect (before - scrolled(tab)) / down > 0.5
+  }
+
+  // An attempt only shows once there's another whale for it to be the outline of.
+  for browser in [tab, untouched] { browser.press_in("Oil in the bones", "right") }
+  expect tab.screen() == untouched.screen()
+}
+
+test "a swipe at any slant, even one that turns, either scrolls or drags" {
+  set_time_limit(3m)
+  (slider, turns) = (each(time_slider, Slider.oil.label), each(false, true))
+  tab = open_on((390, 700))
+  for degrees in [0, 30, 44, 45, 46, 60, 90, 120, 134, 136, 180, 200, 224, 226, 270, 314, 316] {
+    tab.type(slider, "10")
+    tab.scroll_by(css(".clock"), 0.0, 300.0 - scrolled(tab))
+    before = scrolled(tab)
+    angle = F64(degrees) * 3.141592653589793 / 180.0
+
+    // The timeline is at the very foot of the window, so its swipes all go up.
+    (across, up) =
+      (angle.cos(), if slider == time_slider { angle.sin().abs() } else { angle.sin() })
+    tab.finger_down(slider, 200.0, 14.0)
+    tab.finger_move(slider, 200.0 + 80.0 * across, 14.0 - 80.0 * up)
+    if turns { tab.finger_move(slider, 330.0, -130.0) }
+    tab.finger_up()
+    is_drag = tab.value(slider) != "10"
+    expect is_drag == (scrolled(tab) == before)
+    expect degrees == 45 or is_drag == (across.abs() > up.abs())
+  }
+}
+
+test "a finger that lands on the timeline while another is scrolling spends no try" {
+  tab = hold_breath((390, 700))
+  scroll_to_top(tab)
+  always(
+    () => is_untried(tab),
+    () => {
+      tab.finger_down(css(".carcass"), 100.0, 100.0)
+      tab.finger_move(css(".carcass"), 100.0, 0.0)
+      tab.finger_down(time_slider, 200.0, 12.0, finger: 2)
+      tab.finger_move(time_slider, 260.0, -40.0, finger: 2)
+      for finger in [2, 1] { tab.finger_up(finger: finger) }
+    },
+  )
+
+  tab.tap(time_slider)
+  expect text_of(tab, ".bill").ends_with("Tries left 4")
 }
