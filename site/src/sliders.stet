@@ -1,6 +1,7 @@
 // The three sliders that set up the whale.
 import icons { Icon }
 import ./game
+import ./rail { Rail }
 import ./whale { Slider }
 
 // The slider that the keys are moving. Their drag lasts until the player leaves it.
@@ -22,22 +23,20 @@ view Control(slider: Slider) {
       }
     </span>
     <b class="reading">"{@setting}{slider.unit}"</b>
-    <div class="track">
-      <input
-        type="range"
+    <div class="track" on.change={finish_tap(slider)}>
+      <Rail
+        class="rail"
         min={slider.low}
         max={slider.high}
         aria-label={slider.label}
         aria-valuetext="{@setting}{slider.unit}"
-        value={@setting}
+        setting={@setting}
         disabled={@is_locked}
-        on.input={game.adjust(slider, value)}
+        on.slide={game.adjust(slider, value)}
         on.keydown={@keyed = slider}
         on.blur={game.let_go(slider)}
-        on.pointerdown={grab(slider)}
-        on.pointerup={game.let_go(slider)}
-        on.pointercancel={game.let_go(slider)}
-        on.change={finish_tap(slider)}
+        on.grab={grab(slider)}
+        on.release={game.let_go(slider)}
       />
       if game.previous_whale is some(previous) and previous.setting(slider) != @setting {
         <Ring slider={slider} setting={previous.setting(slider)}/>

@@ -8,6 +8,7 @@ import ./highlights { Highlight }
 import ./ledger { Ledger, percent, whole_whale }
 import ./meal { Instant, Meal }
 import ./pennants { Pennant }
+import ./rail { Rail }
 import ./teams { Team }
 
 const marks: List<Tick> = [0, 52, 104, 143, 208, 248, 288, 328, 368]
@@ -28,14 +29,14 @@ pub view Timeline(dinner: Meal, script: [Highlight], now: Instant, shows_future:
           }
         </div>
       </div>
-      <input
-        type="range"
+      <Rail
+        class="rail"
         min="0"
         max={full_time}
         aria-label="Time since the whale landed"
         aria-valuetext={clock.describe(now.tick)}
-        value={now.tick}
-        on.input={game.scrub(value)}
+        setting={now.tick}
+        on.slide={game.scrub(value)}
       />
     </div>
     <div class="pennants">

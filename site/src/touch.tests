@@ -188,7 +188,9 @@ test "a swipe at any slant, even one that turns, either scrolls or drags" {
   tab = open_on((390, 700))
   for degrees in [0, 30, 44, 45, 46, 60, 90, 120, 134, 136, 180, 200, 224, 226, 270, 314, 316] {
     tab.type(slider, "10")
-    tab.scroll_by(css(".clock"), 0.0, 300.0 - scrolled(tab))
+
+    // Here the sliders are clear of the timeline, and the page can go either way.
+    tab.scroll_by(css(".clock"), 0.0, 450.0 - scrolled(tab))
     before = scrolled(tab)
     angle = F64(degrees) * 3.141592653589793 / 180.0
 
@@ -221,4 +223,47 @@ test "a finger that lands on the timeline while another is scrolling spends no t
 
   tab.tap(time_slider)
   expect text_of(tab, ".bill").ends_with("Tries left 4")
+}
+
+test "two fingers that swipe up from the timeline together spend no try" {
+  tab = hold_breath((390, 700))
+  always(
+    () => is_untried(tab),
+    () => {
+      for finger in [1, 2] {
+        tab.finger_down(time_slider, 100.0 * F64(finger), 12.0, finger: finger)
+      }
+
+      for finger in [1, 2] {
+        tab.finger_move(time_slider, 100.0 * F64(finger), -60.0, finger: finger)
+      }
+
+      for finger in [1, 2] { tab.finger_up(finger: finger) }
+    },
+  )
+
+  tab.tap(time_slider)
+  expect text_of(tab, ".bill").ends_with("Tries left 4")
+}
+
+test "a slider that was locked under a finger is safe to scroll from in the next round" {
+  set_time_limit(2m)
+  tab = hold_breath((390, 700))
+  for oxygen in 21..=24 {
+    drag_to(tab, :year_1)
+    tab.type("Oxygen in the water", "{oxygen}")
+  }
+
+  tab.finger_down(Slider.oil.label, thumb_x(tab, :oil, 50), 14.0)
+  tab.finger_move(Slider.oil.label, thumb_x(tab, :oil, 70), 14.0)
+  tab.finger_down(time_slider, 200.0, 12.0, finger: 2)
+  tab.finger_up(finger: 2)
+  expect tab.is_disabled(Slider.oil.label)
+  tab.finger_up()
+
+  tab.click("Start again")
+  swipe_down_from_oil(tab)
+  expect position(tab, :oil) == 50
+  tab.press_in(Slider.oil.label, "right")
+  expect position(tab, :oil) == 51
 }
