@@ -179,6 +179,17 @@ test "Play and Replay bring the pictures into sight on a phone, from above and f
   expect_in_sight(tab, phone, ".panel", 5)
 }
 
+test "on a small phone held sideways, Play and Replay leave the race in sight" {
+  phone = each((667, 375), (640, 360))
+  tab = open_on(phone)
+  tab.tap("Play")
+  expect_in_sight(tab, phone, ".race, .timeline", 2)
+  tab.type(time_slider, "368")
+  scroll_to(tab, ".rig")
+  tab.tap("Replay")
+  expect_in_sight(tab, phone, ".race, .timeline", 2)
+}
+
 test "Pause scrolls nothing" {
   tab = open_on((390, 700))
   tab.tap("Play")
