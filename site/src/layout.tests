@@ -190,6 +190,36 @@ test "on a small phone held sideways, Play and Replay leave the race in sight" {
   expect_in_sight(tab, phone, ".race, .timeline", 2)
 }
 
+// Phones either way up, down to what's left of the smallest under a browser's bars.
+const phone_widths: List<Int> = [320, 360, 390, 430, 568, 640, 720, 721, 844, 932]
+const phone_heights: List<Int> = [260, 320, 375, 430, 500, 560, 640, 700, 850]
+
+test "on any phone, from anywhere on the page, Play shows the race, and the rest if there's room" {
+  set_time_limit(2m)
+  width = phone_widths[each(0..phone_widths.size)]
+  tab = open_on((width, 400))
+  if width % 20 == 0 { choose(tab, "Hold Your Breath") }
+  for height in phone_heights {
+    if min(width, height) > 500 { continue }
+    tab.resize(width, height)
+    for from in [-3000.0, 3000.0] {
+      tab.scroll_by(css(".clock"), 0.0, from)
+      tab.tap("Play")
+      expect_in_sight(tab, (width, height), ".race, .timeline", 2)
+      room = F64(height) - tab.bounding_box(css(".timeline")).height
+      for (panels, count) in [(".carcass, .queue, .race", 3), (".panel:not(.timeline)", 4)] {
+        boxes = tab.bounding_boxes(css(panels))
+        bottom = boxes.map(box => box.y + box.height).max() else panic("no panels")
+        if bottom - boxes[0].y + 2.0 <= room {
+          expect_in_sight(tab, (width, height), "{panels}, .timeline", count + 1)
+        }
+      }
+
+      tab.tap("Pause")
+    }
+  }
+}
+
 test "Pause scrolls nothing" {
   tab = open_on((390, 700))
   tab.tap("Play")
