@@ -76,6 +76,9 @@ header p { grid-area: motto; line-height: 1.3 }
   header { grid-template-areas: "name sign" "motto sign" }
   h1 span { display: inline }
   .stage { padding: 18px 8px 8px }
+
+  /* Play scrolls these clear of a timeline that covers the foot of the window. */
+  .stage :global(:is(.race, .commentary)) { scroll-margin-bottom: calc(var(--timeline) + 1px) }
 }
 
 /* There, a special's tries go under its team, beside the sliders. */
@@ -86,7 +89,8 @@ header p { grid-area: motto; line-height: 1.3 }
 
 /* On a phone, the pictures go between the halves of the menu card, so that the whale is on the first
    screen and the sliders are next to the race. Everything scrolls under the timeline. From the
-   carcass to the timeline fills a window 700 pixels high, and the carcass and race share any more. */
+   carcass to the timeline fills a window 700 pixels high, and the carcass and race share any more.
+   In a very short window, the race shrinks to fit over the timeline. */
 @media (max-width: 720px) {
   main {
     --queue: 7.75rem;
@@ -98,7 +102,7 @@ header p { grid-area: motto; line-height: 1.3 }
       "teams" auto
       "carcass" clamp(10.5rem, 0.46 * var(--spare), max(15rem, 56vw))
       "queue" var(--queue)
-      "race" clamp(12rem, 0.54 * var(--spare), 20rem)
+      "race" clamp(9rem, 100svh - var(--timeline) - 2px, clamp(12rem, 0.54 * var(--spare), 20rem))
       "commentary" var(--commentary)
       "rig" auto
       "tries" auto
@@ -128,7 +132,7 @@ header p { grid-area: motto; line-height: 1.3 }
     --timeline: 4.75rem;
     grid-template:
       "menu menu" auto
-      "carcass race" max(10.5rem, 100svh - 13.25rem)
+      "carcass race" clamp(8rem, 100svh - 7rem, max(10.5rem, 100svh - 13.25rem))
       "queue race" 1.75rem
       "queue commentary" 5.75rem
       "timeline timeline" var(--timeline)

@@ -33,11 +33,6 @@ header p, .earlier { color: var(--mist); font-size: 0.8rem; line-height: 1.3 }
   .earlier { display: none }
 }
 
-/* Play scrolls the box clear of a timeline that covers the foot of the window. */
-@media (max-width: 1060px) {
-  .commentary { scroll-margin-bottom: calc(var(--timeline) + 1px) }
-}
-
 /* On a phone she sits beside her remark, under a heading of one line. */
 @media (max-width: 720px), (max-width: 1060px) and (max-height: 500px) {
   .commentary { gap: 2px; padding: 3px 8px 4px 12px; background: #1a2046 }

@@ -11,7 +11,7 @@ const bites_on_a_plate = 10
 pub view Race(now: Instant, previous: Meal?, backed: Team) {
   live room = stacks.room(now, previous)
 
-  <section class="race panel" aria-label="The race">
+  <section id="race" class="race panel" aria-label="The race">
     <header class="caption">
       <h2>"The race"</h2>
       <span class="when">{clock.describe(now.tick)}</span>

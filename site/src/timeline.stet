@@ -63,8 +63,8 @@ fn press_play() {
   game.play_or_pause()
   if not game.is_playing { return }
 
-  // The queue and the race lie between the first two. Where they don't all fit, the later ones win.
-  for id in ["commentary", "carcass", "timeline"] { Window.scroll_into_view(id) }
+  // The queue lies between the first two. Where they don't all fit, the later ones win.
+  for id in ["commentary", "carcass", "race", "timeline"] { Window.scroll_into_view(id) }
 }
 
 view PlayButton(is_over: Bool) {
