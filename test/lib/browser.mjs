@@ -118,7 +118,7 @@ export async function check(work) {
     rmSync(profile, { recursive: true, force: true, maxRetries: 5 })
   }
 
-  for (const fault of faults.slice(0, 40)) console.log(fault)
+  for (const fault of faults) console.log(fault)
   console.log(`${faults.length} faults`)
   if (faults.length > 0) process.exitCode = 1
 }
