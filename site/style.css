@@ -26,6 +26,10 @@
 }
 
 body { background: var(--abyss); color: var(--cream); --focus: var(--sky) }
+
+/* A try lengthens the page, and a scrollbar that came with it would move the pictures. */
+:root:has(.special) { scrollbar-gutter: stable; background: var(--abyss) }
+
 h1, h2, p, ol, ul { margin: 0; padding: 0 }
 ol, ul { list-style: none }
 h2 { font-size: 0.75rem; font-weight: 700; letter-spacing: 0.12em; text-transform: uppercase }
@@ -44,7 +48,7 @@ button.link { color: #1450b4; font-weight: 700; text-decoration: underline }
 .caption { position: relative; display: flex; justify-content: space-between; align-items: baseline; padding: 10px 14px 0 }
 .when { color: #d3e0f7; font-size: 0.8rem; font-variant-numeric: tabular-nums }
 
-@media (max-width: 720px) {
+@media (max-width: 720px), (max-width: 45em) {
   .panel { border-radius: 0 }
 }
 
@@ -52,8 +56,10 @@ button.link { color: #1450b4; font-weight: 700; text-decoration: underline }
 @media (max-width: 720px), (max-width: 1060px) and (max-height: 500px) {
   .caption { padding: 5px 12px 0; line-height: 1.25 }
   .when { font-size: 0.75rem }
+}
 
-  /* The timeline covers the foot of the window, so a control that gets the focus has to clear it. */
+/* The timeline covers the foot of the window, so a control that gets the focus has to clear it. */
+@media (max-width: 720px), (max-width: 45em), (max-width: 1060px) and (max-height: 500px) {
   .menu :is(input, summary, button) { scroll-margin-bottom: 10rem }
 }
 

@@ -16,6 +16,13 @@ async function measureQueue() {
   return { growth, words, frame: one(".queue").getBoundingClientRect().toJSON() }
 }
 
+async function playShowsRace() {
+  await press(".play")
+  await new Promise(requestAnimationFrame)
+  const [race, timeline] = all(".race, .timeline").map(panel => panel.getBoundingClientRect())
+  return 0 <= race.top && race.bottom <= timeline.top && timeline.bottom <= innerHeight
+}
+
 await check(async (open, report) => {
   for (const [width, height] of [[1280, 720], [1366, 650], [820, 1100]]) {
     let usual
@@ -33,6 +40,14 @@ await check(async (open, report) => {
       }
 
       usual ??= words
+    }
+  }
+
+  for (const [width, height] of [[390, 700], [640, 360], [844, 390], [932, 430]]) {
+    for (const font of [20, 24]) {
+      const page = await open({ width, height, font, touch: true })
+      if (!await page.run(playShowsRace)) report(`${width} by ${height}, font ${font}: Play hides the race`)
+      await page.close()
     }
   }
 })

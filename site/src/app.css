@@ -55,17 +55,20 @@ header p { grid-area: motto; line-height: 1.3 }
 /* A special's card can be longer than the window, so it scrolls past a stage that stays put. */
 @media (min-width: 1061px) {
   .special header p, .special :global(.slider small) { display: none }
-  .special .menu { gap: clamp(8px, 6vh - 36px, 24px) }
+  .special .menu { row-gap: clamp(8px, 6vh - 36px, 24px) }
   .special .menu section { gap: clamp(6px, 2vh - 10px, 12px) }
   .special .stage { align-self: start; min-height: 100dvh }
 }
 
-@media (min-width: 1061px) and (min-height: 620px) {
+@media (min-width: 1061px) and (min-height: 38.75em) {
   .special .stage { position: sticky; top: 0 }
 }
 
-/* On a tablet, the menu card lies across the top. */
-@media (max-width: 1060px) {
+/* On a tablet, the menu card lies across the top. So it does in any window that a larger default font
+   leaves as cramped, which is sooner where the type is larger: past 1200 pixels, and past 1600.
+   Type is only ever chosen by pixels, so that raising the font can't make a word smaller. */
+@media (max-width: 1060px), (max-width: 66.25em), (min-width: 1201px) and (max-width: 75em),
+    (min-width: 1600px) and (min-height: 900px) and (max-width: 90em) {
   main { --timeline: 9.5rem; grid-template: auto 1fr / minmax(0, 1fr) }
   .menu { display: grid; grid-template-columns: 1fr 1fr; gap: 10px 28px; padding: 14px 16px 8px }
   .menu header, .disclaimer { grid-column: 1 / -1 }
@@ -77,32 +80,38 @@ header p { grid-area: motto; line-height: 1.3 }
   h1 span { display: inline }
   .stage { padding: 18px 8px 8px }
 
-  /* Play scrolls these clear of a timeline that covers the foot of the window. */
+  /* The timeline covers the foot of the window, and Play scrolls these clear of it. */
+  .stage { --timeline-shadow: 0 -4px 14px var(--abyss) }
+  .stage :global(.timeline) { position: sticky; bottom: 0 }
   .stage :global(:is(.race, .commentary)) { scroll-margin-bottom: calc(var(--timeline) + 1px) }
-}
 
-/* There, a special's tries go under its team, beside the sliders. */
-@media (min-width: 721px) and (max-width: 1060px) {
-  .special .menu { grid-template-rows: auto auto 1fr auto }
-  .special .rig { grid-area: 2 / 2 / 4 }
+  /* A special's tries go under its team, beside the sliders. Their list keeps room for every try,
+     so that none moves a picture. */
+  @media (min-width: 721px) and (width > 45em) {
+    .special .menu { grid-template-rows: auto auto 1fr auto }
+    .special .rig { grid-area: 2 / 2 / 4 }
+    .tries :global(.pad) { min-height: calc(1rem + 5 * (var(--row) + 3px)) }
+  }
 }
 
 /* On a phone, the pictures go between the halves of the menu card, so that the whale is on the first
    screen and the sliders are next to the race. Everything scrolls under the timeline. From the
    carcass to the timeline fills a window 700 pixels high, and the carcass and race share any more.
-   In a very short window, the race shrinks to fit over the timeline. */
-@media (max-width: 720px) {
+   In a very short window, the race shrinks to fit over the timeline. A larger default font brings
+   wider windows here too, and these first heights are for their full-size panels. */
+@media (max-width: 720px), (max-width: 45em) {
   main {
-    --queue: 7.75rem;
-    --commentary: 5.75rem;
-    --timeline: 6.5rem;
+    --queue: 10.25rem;
+    --race: 18rem;
+    --commentary: 8.5rem;
+    --timeline: calc(4.75rem + 86px);
     --spare: calc(100svh - var(--queue) - var(--commentary) - var(--timeline) - 2px);
     grid-template:
       "title" auto
       "teams" auto
-      "carcass" clamp(10.5rem, 0.46 * var(--spare), max(15rem, 56vw))
+      "carcass" clamp(0.875 * var(--race), 0.46 * var(--spare), max(15rem, 56vw))
       "queue" var(--queue)
-      "race" clamp(9rem, 100svh - var(--timeline) - 2px, clamp(12rem, 0.54 * var(--spare), 20rem))
+      "race" clamp(0.75 * var(--race), 100svh - var(--timeline) - 2px, clamp(var(--race), 0.54 * var(--spare), 20rem))
       "commentary" var(--commentary)
       "rig" auto
       "tries" auto
@@ -118,7 +127,19 @@ header p { grid-area: motto; line-height: 1.3 }
   .rig { grid-area: rig }
   .tries { grid-area: tries }
   .disclaimer { grid-area: disclaimer }
+}
+
+@media (max-width: 720px), (max-width: 1060px) and (max-height: 500px) {
+  main { --queue: 7.75rem; --race: 12rem; --commentary: 5.75rem; --timeline: calc(3.5rem + 48px) }
+}
+
+@media (max-width: 720px) {
   h1 { font-size: 2rem }
+}
+
+/* With a larger font, the sum can take another line on an upright phone. */
+@media (max-width: 500px) {
+  main { --timeline: 6.5rem }
 }
 
 /* On a narrow phone, a speed and a remark can each take another line. */
@@ -127,7 +148,7 @@ header p { grid-area: motto; line-height: 1.3 }
 }
 
 /* A phone on its side has the menu card above a stage that fills the window. */
-@media (min-width: 721px) and (max-width: 1060px) and (max-height: 500px) {
+@media (min-width: 721px) and (width > 45em) and (max-width: 1060px) and (max-height: 500px) {
   main {
     --timeline: 4.75rem;
     grid-template:

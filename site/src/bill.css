@@ -43,8 +43,3 @@ li { margin: 3px 0 0 }
 @media (pointer: coarse) {
   .pad { --row: 2.25rem }
 }
-
-/* Where the list is above the stage, it keeps room for every try, so that none moves a picture. */
-@media (min-width: 721px) and (max-width: 1060px) {
-  .pad { min-height: calc(1rem + 5 * (var(--row) + 3px)) }
-}

@@ -14,7 +14,7 @@ header p, .earlier { color: var(--mist); font-size: 0.8rem; line-height: 1.3 }
   border-radius: 12px;
   background: var(--cream);
   color: var(--ink);
-  font: italic 700 clamp(1.05rem, 1.4vw, 1.2rem)/1.15 var(--serif);
+  font: italic 700 clamp(1.05rem, 1.4vw + 1rem - 16px, 1.2rem)/1.15 var(--serif);
 }
 .remark b { color: var(--faded-ink); font: 600 0.75rem/1 var(--font-sans) }
 .remark small { display: block; margin-top: 2px; color: #1450b4; font: 600 0.75rem/1.2 var(--font-sans) }

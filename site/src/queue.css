@@ -47,6 +47,12 @@ text { fill: var(--cream); font: italic 700 18px var(--serif); text-anchor: midd
   .party { font-size: 0.75rem }
 }
 
+/* A larger default font can leave the full-size type too little room for a speed on one line. */
+@media (min-width: 1201px) and (max-width: 60em) {
+  .queue { --sidewalk: 5.4em }
+  .doing { max-width: 95%; white-space: normal }
+}
+
 @media (max-width: 720px), (max-width: 1060px) and (max-height: 500px) {
   .queue { --sidewalk: 2.9rem }
   .door { left: 1%; width: 13% }

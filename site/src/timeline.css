@@ -5,6 +5,7 @@
   align-items: center;
   gap: 0 14px;
   padding: 10px 14px 6px;
+  box-shadow: var(--timeline-shadow, none);
   --thumb: 20px;
   --pennant: 24px;
   --track: 44px;
@@ -105,10 +106,6 @@ input::-moz-range-thumb {
   .sum { font-size: 0.75rem }
 }
 
-@media (max-width: 1060px) {
-  .timeline { position: sticky; bottom: 0; box-shadow: 0 -4px 14px var(--abyss) }
-}
-
 /* A phone's track is thin, so a finger can also drag it by the slack below, where the years are. */
 @media (max-width: 720px), (max-width: 1060px) and (max-height: 500px) {
   .timeline { --track: 24px; --slack: 10px; padding: 0 14px; background: var(--abyss); box-shadow: none; line-height: 1 }
@@ -119,10 +116,13 @@ input::-moz-range-thumb {
   .future span { font-size: 0.9rem }
 }
 
-@media (max-width: 720px) {
+@media (max-width: 720px), (max-width: 45em) {
   .timeline { grid-template-columns: auto minmax(0, 1fr); box-shadow: 0 -2px var(--abyss) }
-  .clock { font-size: min(1.45rem, 5.5vw) }
   .sum { grid-area: 5 / 1 / auto / -1; margin: 0 -14px; line-height: 0.875rem; text-align: center }
+}
+
+@media (max-width: 720px) {
+  .clock { font-size: min(1.45rem, 5.5vw) }
 }
 
 @media (max-width: 359px) {
@@ -131,7 +131,10 @@ input::-moz-range-thumb {
 
 @media (min-width: 721px) and (max-width: 1060px) and (max-height: 500px) {
   .timeline { border-radius: 0 }
-  .play { grid-row: 1 / 5; height: 2.75rem }
   .clock { padding-left: calc(var(--thumb) / 2); font-size: 1rem }
-  .pennants, .track, .marks { grid-column: 2 / -1 }
+
+  @media (width > 45em) {
+    .play { grid-row: 1 / 5; height: 2.75rem }
+    .pennants, .track, .marks { grid-column: 2 / -1 }
+  }
 }

@@ -81,9 +81,15 @@ async function open(send, address, { width, height, font = 16, scheme, touch = f
   await page.send("Emulation.setTouchEmulationEnabled", { enabled: touch })
   await page.send("Page.setFontSizes", { fontSizes: { standard: font } })
   await page.resize(width, height)
-  await page.send("Page.navigate", { url: address })
+  const { errorText } = await page.send("Page.navigate", { url: address })
+  if (errorText) throw new Error(`the page didn't load: ${errorText}`)
   await page.run(addHelpers)
-  await page.run(async () => { while (all(".timeline").length == 0) await drawn() })
+  await page.run(async () => {
+    while (all(".timeline").length == 0) {
+      if (performance.now() > 20_000) throw new Error(`the page didn't start: ${location}, ${document.readyState}`)
+      await drawn()
+    }
+  })
   if (!await page.run(query => matchMedia(query).matches, `(${(width - 1) / font}em < width < ${(width + 1) / font}em)`)) {
     throw new Error(`Chromium didn't take a default font of ${font} pixels`)
   }

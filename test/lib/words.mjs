@@ -99,10 +99,11 @@ async function tour() {
 }
 
 // Tries each window with each font. The fonts are in rising order, and every word has to rise with them.
+// A touch screen has larger type, and any other has a scrollbar that takes room.
 export async function readEveryWord(open, report, windows, fonts) {
-  for (const [width, height] of windows) {
+  for (const [width, height, pointer] of windows) {
     const tours = await Promise.all(fonts.map(async font => {
-      const page = await open({ width, height, font, touch: height <= 500 })
+      const page = await open({ width, height, font, touch: pointer == "touch" })
       const found = await page.run(tour)
       await page.close()
       return found
@@ -111,7 +112,7 @@ export async function readEveryWord(open, report, windows, fonts) {
     for (const [i, { faults, sizes }] of tours.entries()) {
       const stunted = Object.keys(sizes).filter(word => sizes[word] <= tours[i - 1]?.sizes[word])
       for (const fault of [...faults, ...stunted.map(word => `${word} hasn't grown`)]) {
-        report(`${width} by ${height}, font ${fonts[i]}: ${fault}`)
+        report(`${width} by ${height}, ${pointer}, font ${fonts[i]}: ${fault}`)
       }
     }
   }
