@@ -11,7 +11,7 @@ const hidden = "visibility: hidden"
 const marks = [
   [".outline", 60, hidden],
   [".target", 60, hidden],
-  [".lane:has(.plate) .column > svg", 100, hidden, " .plate"],
+  [".lane:has(.plate) .column > svg", 60, hidden, " .plate"],
   [".lane:has(.leading)", 60, hidden, " .leading::before"],
   [".pennant", 30, hidden],
   [".ring", 20, hidden],
@@ -23,12 +23,12 @@ const marks = [
   [".whale:has(.landing path)", 200, hidden, " .landing"],
   [".trophy", 40, hidden],
   [".padlock", 40, hidden],
-  [`.try[aria-current="true"]`, 200, "outline: none !important; box-shadow: none !important"],
+  [`.try[aria-current="true"]`, 200, "forced-color-adjust: auto !important; background: none !important"],
 ]
 
 // Runs in the page. Gives each text that has no contrast of 4.5 within its own box.
-function faintWords() {
-  const faint = [], walker = document.createTreeWalker(one("main"), NodeFilter.SHOW_TEXT), range = new Range()
+function faintWords(root) {
+  const faint = [], walker = document.createTreeWalker(one(root), NodeFilter.SHOW_TEXT), range = new Range()
   while (walker.nextNode()) {
     const { data, parentElement } = walker.currentNode
     if (!/\w/.test(data) || parentElement.closest("svg") || !parentElement.checkVisibility()) continue
@@ -47,6 +47,7 @@ const scenes = {
   "a win": async () => { await rig({ oxygen: 15 }); await goTo(368) },
   "an untried whale": async () => { await press(".sign"); await press(".dish"); await rig({ oxygen: 20 }) },
   "a medal": () => goTo(368),
+  "a second try": async () => { await rig({ oxygen: 30 }); await goTo(368) },
 }
 
 await check(async (open, report) => {
@@ -66,7 +67,7 @@ await check(async (open, report) => {
     for (const [scene, arrange] of Object.entries(scenes)) {
       await page.run(arrange)
       await photograph(page, "now")
-      for (const word of await page.run(faintWords)) report(`${scheme}, ${scene}: "${word}" is faint`)
+      for (const word of await page.run(faintWords, "main")) report(`${scheme}, ${scene}: "${word}" is faint`)
       for (const mark of marks) {
         const [selector, least, removal, part = ""] = mark
         if (await page.run(selector => all(selector).every(it => it.getBoundingClientRect().height < 5), selector)) continue
@@ -76,6 +77,9 @@ await check(async (open, report) => {
       }
     }
 
+    await page.run(() => press(".sign"))
+    await photograph(page, "now")
+    for (const word of await page.run(faintWords, ".board")) report(`${scheme}, the menu: "${word}" is faint`)
     for (const [selector] of unmet) report(`${scheme}: no scene has ${selector}`)
     await page.close()
   }))

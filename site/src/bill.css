@@ -43,3 +43,8 @@ li { margin: 3px 0 0 }
 @media (pointer: coarse) {
   .pad { --row: 2.25rem }
 }
+
+/* The look exempts the current try from high contrast, and its ink would stay on when it's left. */
+@media (forced-colors: active) {
+  .try[aria-current="true"] { background: Highlight; color: HighlightText; box-shadow: none; --focus: CanvasText }
+}

@@ -4,7 +4,8 @@
   scroll-margin-top: 1px; /* A page scrolls by whole pixels. */
   display: flex;
   flex-direction: column;
-  background: linear-gradient(color-mix(in oklab, #0d5a94 var(--oxygen), #3b2153), #0b1c42 85%);
+  --sea: linear-gradient(color-mix(in oklab, #0d5a94 var(--oxygen), #3b2153), #0b1c42 85%);
+  background: var(--sea);
 }
 
 /* The sea spills out of its viewBox, so that it fills a panel of any shape. */
@@ -72,4 +73,10 @@ svg { width: 100%; height: 100%; overflow: visible }
 /* Here the figures can take two lines, which mustn't cover the bristle worms. */
 @media (max-width: 359px) {
   .scene { bottom: 2.2rem }
+}
+
+/* In high contrast the sea keeps its colors, or the pale bones could be on white. */
+@media (forced-colors: active) {
+  .scene { forced-color-adjust: none; background: var(--sea) }
+  .larder li::before { forced-color-adjust: none; outline: 1px solid CanvasText }
 }

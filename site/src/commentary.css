@@ -44,3 +44,8 @@ header p, .earlier { color: var(--mist); font-size: 0.8rem; line-height: 1.3 }
   .remark small { margin-top: 1px }
   .remark::before { inset: calc(50% - 7px) 100% auto auto; border-color: transparent var(--cream) transparent transparent }
 }
+
+/* High contrast takes away the bubble, and would paint its tail as a square. */
+@media (forced-colors: active) {
+  .remark::before { content: none }
+}

@@ -56,3 +56,9 @@ input::before, input::after { content: none }
   .trophy { top: -6px; right: -4px }
   small { margin-top: auto }
 }
+
+/* High contrast takes away a card's color, and gives every card a border. */
+@media (forced-colors: active) {
+  .chosen { background: Highlight }
+  .chosen :is(b, small) { forced-color-adjust: none; color: HighlightText }
+}

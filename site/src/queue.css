@@ -70,3 +70,8 @@ text { fill: var(--cream); font: italic 700 18px var(--serif); text-anchor: midd
   .queue { --sidewalk: 3.75rem }
   .name { padding: 0 0.25em }
 }
+
+@media (forced-colors: active) {
+  .backed .name { forced-color-adjust: none; background: Highlight; color: HighlightText }
+  .aside { fill: CanvasText }
+}

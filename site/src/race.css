@@ -50,3 +50,13 @@
 @media (max-width: 359px) {
   .lane { display: flex; align-items: center }
 }
+
+/* High contrast takes away backgrounds and shadows, and may put the pale plates on white. */
+@media (forced-colors: active) {
+  .backed .name { forced-color-adjust: none; background: Highlight; color: HighlightText }
+  .leading::before { background: CanvasText }
+  .column { border-bottom: 3px solid }
+  .rim { fill: CanvasText }
+  .outline { stroke: CanvasText; stroke-width: 2.5 }
+  .target { stroke: CanvasText; stroke-width: 1; opacity: 1 }
+}

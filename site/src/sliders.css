@@ -66,3 +66,8 @@ input::-moz-range-thumb {
 @media (max-width: 720px), (max-height: 700px) {
   small { display: none }
 }
+
+@media (forced-colors: active) {
+  input { --rail: CanvasText }
+  .locked input { --rail: GrayText }
+}

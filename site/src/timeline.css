@@ -138,3 +138,10 @@ input::-moz-range-thumb {
     .pennants, .track, .marks { grid-column: 2 / -1 }
   }
 }
+
+/* Here a color is the meaning, so it stays, with an edge that shows on any background. */
+@media (forced-colors: active) {
+  .pennant { forced-color-adjust: none; --focus: CanvasText; border: 0; filter: drop-shadow(1px 1px CanvasText) drop-shadow(-1px 0 CanvasText) }
+  .sum i { forced-color-adjust: none }
+  .sum i, .bands { outline: 1px solid CanvasText }
+}
