@@ -31,7 +31,10 @@ function connect(chromium) {
   return async (method, params = {}, sessionId) => {
     const id = ++sent
     chromium.stdio[3].write(JSON.stringify({ id, method, params, sessionId }) + "\0")
-    const { result, error } = await new Promise(resolve => waiting.set(id, resolve))
+    const { result, error } = await new Promise(resolve => {
+      waiting.set(id, resolve)
+      setTimeout(resolve, 120_000, { error: { message: "Chromium didn't answer" } }).unref()
+    })
     waiting.delete(id)
     if (error) throw new Error(`${method}: ${error.message}`)
     return result
@@ -104,7 +107,7 @@ export async function check(work) {
   const profile = mkdtempSync(join(tmpdir(), "diner-"))
 
   // Chromium has no sandbox for root. It only ever loads this site.
-  const flags = ["--headless", "--remote-debugging-pipe", `--user-data-dir=${profile}`]
+  const flags = ["--headless", "--disable-gpu", "--remote-debugging-pipe", `--user-data-dir=${profile}`]
   if (process.getuid?.() === 0) flags.push("--no-sandbox")
   const chromium = spawn(process.env.CHROME_PATH ?? "chromium", flags, {
     stdio: ["ignore", "ignore", "ignore", "pipe", "pipe"],
