@@ -26,10 +26,6 @@
 }
 
 body { background: var(--abyss); color: var(--cream); --focus: var(--sky) }
-
-/* A try lengthens the page, and a scrollbar that came with it would move the pictures. */
-:root:has(.special) { scrollbar-gutter: stable; background: var(--abyss) }
-
 h1, h2, p, ol, ul { margin: 0; padding: 0 }
 ol, ul { list-style: none }
 h2 { font-size: 0.75rem; font-weight: 700; letter-spacing: 0.12em; text-transform: uppercase }
@@ -61,6 +57,11 @@ button.link { color: #1450b4; font-weight: 700; text-decoration: underline }
 /* The timeline covers the foot of the window, so a control that gets the focus has to clear it. */
 @media (max-width: 720px), (max-width: 45em), (max-width: 1060px) and (max-height: 500px) {
   .menu :is(input, summary, button) { scroll-margin-bottom: 10rem }
+}
+
+/* Here a try can make the page too long for the window, and a new scrollbar would move the pictures. */
+@media (min-width: 1061px) {
+  :root:has(.special) { scrollbar-gutter: stable; background: var(--abyss) }
 }
 
 @media (min-width: 1600px) and (min-height: 900px) {
