@@ -147,7 +147,8 @@ header p { grid-area: motto; line-height: 1.3 }
   main { --queue: 8.6rem; --commentary: 7rem }
 }
 
-/* A phone on its side has the menu card above a stage that fills the window. */
+/* A phone on its side has the menu card above a stage that fills the window. Where a scrollbar leaves
+   too little width, the race gives it up, since the queue has none to spare. */
 @media (min-width: 721px) and (width > 45em) and (max-width: 1060px) and (max-height: 500px) {
   main {
     --timeline: 4.75rem;
@@ -157,7 +158,7 @@ header p { grid-area: motto; line-height: 1.3 }
       "queue race" 1.75rem
       "queue commentary" 5.75rem
       "timeline timeline" var(--timeline)
-      / minmax(0, 1fr) minmax(22.5rem, 0.9fr);
+      / minmax(0, 1fr) minmax(min(22.5rem, 100% - 22.5rem), 0.9fr);
     gap: 0.25rem;
   }
   .menu { grid-area: menu; margin-bottom: 12px }
