@@ -54,6 +54,17 @@ test "a best is still new after a step back, but a replay or an equal bill isn't
   expect text_of(tab, ".receipt") == "Bill 70 · Gold"
 }
 
+test "a better win is saved beside the earlier one, and not over it" {
+  tab = open_tab("/")
+  choose(tab, "Hold Your Breath")
+  for oxygen in [7, 20] { play_out(tab, Whale { oxygen }) }
+  expect on_menu(tab) == gold_70
+  for bill in [83, 70] {
+    expect tab.stored_file("wins/hold_your_breath-{bill}")?.text()
+      == "\{\"special\":\"hold_your_breath\",\"bill\":{bill}}"
+  }
+}
+
 test "each special is won with gold at par" {
   tab = open_tab("/")
   var menu = List<Text>()

@@ -1,5 +1,7 @@
 import test_tabs { css, open_tab, wait }
-import ./helpers { choose, drag_to, on_show, outline, text_of }
+import ./helpers {
+  choose, drag_to, listed, on_show, outline, play_out, teams_with_trophies, text_of,
+}
 import ./pictures { expect_one_instant }
 import ./teams { Team }
 import ./whale { Slider, Whale }
@@ -17,6 +19,32 @@ test "the menu has each special's team, par and lock" {
     "Leftovers", "Bristle worms · Par 92", "Oil in the bones is locked",
     "All You Can Eat", "Hagfish · Par 89", "Whale size is locked",
   ]
+}
+
+test "opening the menu doesn't stop the clock" {
+  tab = open_tab("/")
+  drag_to(tab, :year_10)
+  tab.click("Play")
+  tab.click("Today's specials")
+
+  // That's 25 steps of a quarter each.
+  wait(2s)
+  expect text_of(tab, ".clock") == "16 years, 3 months"
+  tab.click("Close")
+  expect tab.count(css(".board")) == 0 and text_of(tab, ".play") == "Pause"
+}
+
+test "choosing the special that's being played starts a fresh round, and keeps what was won" {
+  tab = open_tab("/")
+  choose(tab, "Hold Your Breath")
+  play_out(tab, Whale { oxygen: 20 })
+  choose(tab, "Hold Your Breath")
+  expect on_show(tab) == Whale { oxygen: 90 } and text_of(tab, ".clock") == "Touchdown"
+  expect listed(tab) == [] and outline(tab) is none
+  expect text_of(tab, ".bill") == "Bill 0 Par 67 Tries left 5"
+  expect teams_with_trophies(tab) == [:mats]
+  tab.click("Today's specials")
+  expect tab.texts(css(".best"))[0] == "Gold · Your best bill is 70"
 }
 
 test "each special starts on its house whale, paused at touchdown, with its team and slider locked" {

@@ -138,3 +138,15 @@ test "a mouse that rests on a pennant shows its name" with test_tabs {
   wait(1s)
   expect tab.count(role(:tooltip)) == 0
 }
+
+test "a pennant that Tab reaches shows its name, and leaves the clock alone" with test_tabs {
+  tab = open_tab("/")
+  tab.focus(time_slider)
+  for name in [bristles_lead, borers_lead] {
+    tab.press("tab")
+    wait(1s)
+    expect tab.texts(role(:tooltip)) == [name]
+  }
+
+  expect text_of(tab, ".clock") == "Touchdown"
+}

@@ -93,6 +93,25 @@ test "a tap and a sideways drag still run the clock, and scrolling from a slider
   expect text_of(tab, ".bill") == "Bill 70 Par 67 Tries left 4"
 }
 
+test "a finger that has gone 10 pixels sideways is still a tap, which counts as it lifts" {
+  tab = hold_breath((390, 700))
+  twenty_years = 10.0 + (tab.bounding_box(time_slider).width - 20.0) * 248.0 / 368.0
+  tab.finger_down(time_slider, twenty_years, 12.0)
+  tab.finger_move(time_slider, twenty_years + 10.0, 12.0)
+  expect is_untried(tab)
+  tab.finger_up()
+  expect text_of(tab, ".clock") == "20 years" and text_of(tab, ".bill").ends_with("Tries left 4")
+}
+
+test "a finger that has gone 20 pixels sideways is dragging, before it lifts" {
+  tab = hold_breath((390, 700))
+  twenty_years = 10.0 + (tab.bounding_box(time_slider).width - 20.0) * 248.0 / 368.0
+  tab.finger_down(time_slider, twenty_years, 12.0)
+  tab.finger_move(time_slider, twenty_years + 20.0, 12.0)
+  expect (tab.value(time_slider).to_int() else panic("odd time")) > 248
+  expect text_of(tab, ".bill").ends_with("Tries left 4")
+}
+
 test "scrolling from a slider keeps the whale, and the attempt to beat" {
   set_time_limit(2m)
   tab = open_on((390, 700))

@@ -51,6 +51,7 @@ function addHelpers() {
     for (const name of ["input", "change"]) one(selector).dispatchEvent(new Event(name, { bubbles: true }))
     return drawn()
   }
+  window.fiftyYears = 368
   window.goTo = tick => slide(".timeline input", tick)
   window.rig = async whale => {
     for (const [slider, value] of Object.entries(whale)) await slide(`.slider-${slider} input`, value)
