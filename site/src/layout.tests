@@ -1,30 +1,18 @@
 // Measures the page in Chromium, on screens from a small phone to a desktop.
-import test_tabs { BoundingBox, BrowserTab, css, open_blank_tab, role, wait }
+import test_tabs { BrowserTab, css, role, wait }
 import ./helpers {
   borers_lead, bristles_lead, busy_steps, choose, play_out, rig, tenths, text_of, time_slider,
 }
 import ./highlights
 import ./meal { Meal }
+import ./screens {
+  Screen, all_screens, expect_apart_within, expect_in_sight, expect_to_hold, is_inside, mouse,
+  open_on, places_on_page, scroll_page, scroll_to, sideways_phone, to_the_foot, to_the_top, touch,
+  upright_phone,
+}
 import ./whale { Whale }
 
 with test_tabs
-
-// Most of these are just past a breakpoint, where a layout has the least room.
-const screens: List<(Int, Int)> = [
-  (320, 640), (360, 740), (375, 667), (390, 700), (667, 375), (721, 360), (844, 390), (721, 900),
-  (1061, 700), (1201, 771), (1600, 900),
-]
-
-fn open_on(screen: (Int, Int)) -> BrowserTab {
-  tab = open_blank_tab()
-
-  // A touch screen gets larger type and taller controls.
-  if min(screen.0, screen.1) < 500 { tab.add_touch_screen() }
-  tab.visit("/")
-  tab.set_reduced_motion(true)
-  tab.resize(screen.0, screen.1)
-  tab
-}
 
 table Panel  | parts: Str {
   carcass    | "h2, .when, li"
@@ -35,26 +23,14 @@ table Panel  | parts: Str {
   verdict    | ".headline, .detail, .receipt"
 }
 
-fn is_inside(inner: BoundingBox, outer: BoundingBox) -> Bool {
-  outer.x <= inner.x
-    and inner.x + inner.width <= outer.x + outer.width
-    and outer.y <= inner.y
-    and inner.y + inner.height <= outer.y + outer.height
-}
-
 fn expect_legible(tab: BrowserTab, panel: Panel) {
-  parts = css(".{panel.name} :is({panel.parts})")
-  frame = tab.bounding_box(css(".{panel.name}"))
-  boxes = tab.bounding_boxes(parts)
-  for i, box in boxes {
-    expect is_inside(box, frame)
-    expect boxes[..i].filter(other => other.overlaps(box)) == []
-  }
+  parts = tab.bounding_boxes(css(".{panel.name} :is({panel.parts})"))
+  expect_apart_within(tab.bounding_box(css(".{panel.name}")), parts)
 }
 
 test "no words or figures are cut off or run together, on any screen" {
   set_time_limit(2m)
-  tab = open_on(screens[each(0..screens.size)])
+  tab = open_on(all_screens[each(0..all_screens.size)])
 
   // The first whale is left as an outline. The others have the longest speeds, times and remarks.
   tab.type(time_slider, "1")
@@ -73,7 +49,7 @@ test "no words or figures are cut off or run together, on any screen" {
 }
 
 test "the fastest gasping team's speed fits the queue, on any screen" {
-  tab = open_on(screens[each(0..screens.size)])
+  tab = open_on(all_screens[each(0..all_screens.size)])
   rig(tab, Whale { tonnes: 150, oiliness: 10, oxygen: 7 })
   tab.type(time_slider, "19")
   expect tab.texts(css(".doing"))[0] == "Gasping, 5,165 kg a year"
@@ -82,7 +58,7 @@ test "the fastest gasping team's speed fits the queue, on any screen" {
 
 test "the busiest news fits its box, and moves no picture or slider, on any screen" {
   set_time_limit(2m)
-  tab = open_on(screens[each(0..screens.size)])
+  tab = open_on(all_screens[each(0..all_screens.size)])
   tab.type(time_slider, "1")
   quiet = places_on_page(tab)
   for (whale, busy) in busy_steps {
@@ -99,18 +75,10 @@ test "the busiest news fits its box, and moves no picture or slider, on any scre
   }
 }
 
-// Where the pictures, the commentary and the sliders are, however far the page has scrolled.
-fn places_on_page(tab: BrowserTab) -> List<BoundingBox> {
-  top = tab.bounding_box(css("main")).y
-  tab.bounding_boxes(css(".panel:not(.timeline), .slider"))
-    .map(box => BoundingBox { ..box, y: box.y - top })
-}
-
 test "Tab reaches every control, and brings it into sight, on any screen" {
   set_time_limit(2m)
-  (width, height) = screens[each(0..screens.size)]
-  tab = open_on((width, height))
-  window = BoundingBox { x: 0.0, y: 0.0, width: F64(width), height: F64(height) }
+  screen = all_screens[each(0..all_screens.size)]
+  tab = open_on(screen)
   menu: List<Text> = [
     "Today's specials", "Bacterial mats", "Whale size", "Oil in the bones", "Oxygen in the water",
     "Stuck? Ask the coach", "Rig it for me",
@@ -120,14 +88,14 @@ test "Tab reaches every control, and brings it into sight, on any screen" {
     tab.press("tab")
     expect tab.is_focused(control)
     box = tab.bounding_box(control)
-    expect is_inside(box, window)
+    expect is_inside(box, screen.window())
     expect box.overlaps(tab.bounding_box(css(".timeline"))) == not menu.has(control)
     if control == "Stuck? Ask the coach" { tab.press("enter") }
   }
 }
 
 test "using a phone's timeline doesn't scroll the pictures away" {
-  tab = open_on((360, 740))
+  tab = open_on(touch(360, 740))
   carcass = tab.bounding_box(css(".carcass"))
   for key in ["shift+tab", "shift+tab", "enter", "shift+tab", "right", "shift+tab"] {
     tab.press(key)
@@ -138,23 +106,8 @@ test "using a phone's timeline doesn't scroll the pictures away" {
   expect tab.bounding_box(css(".carcass")) == carcass
 }
 
-const phones: List<(Int, Int)> = [(390, 700), (844, 390)]
-
-// Each match is wholly in the window, and none covers another.
-fn expect_in_sight(tab: BrowserTab, screen: (Int, Int), selector: Str, count: Int) {
-  window = BoundingBox { x: 0.0, y: 0.0, width: F64(screen.0), height: F64(screen.1) }
-  boxes = tab.bounding_boxes(css(selector))
-  expect boxes.size == count
-  expect boxes.filter(box => not is_inside(box, window)) == []
-  for i, box in boxes { expect boxes[..i].filter(other => other.overlaps(box)) == [] }
-}
-
-fn scroll_to(tab: BrowserTab, selector: Str) {
-  tab.scroll_by(css(".clock"), 0.0, tab.bounding_box(css(selector)).y.floor())
-}
-
 test "a phone has room for the pictures, the remark and the timeline at once" {
-  phone = phones[each(0..phones.size)]
+  phone = each(upright_phone, sideways_phone)
   tab = open_on(phone)
   scroll_to(tab, ".carcass")
   expect_in_sight(tab, phone, ".panel", 5)
@@ -162,7 +115,7 @@ test "a phone has room for the pictures, the remark and the timeline at once" {
 }
 
 test "Play and Replay bring the pictures into sight on a phone, from above and from below" {
-  phone = phones[each(0..phones.size)]
+  phone = each(upright_phone, sideways_phone)
   tab = open_on(phone)
   tab.set_reduced_motion(each(true, false))
   expect_in_sight(tab, phone, ".play", 1)
@@ -172,7 +125,7 @@ test "Play and Replay bring the pictures into sight on a phone, from above and f
   // The second whale has an outline and changes to show.
   tab.type(time_slider, "368")
   tab.type("Oxygen in the water", "15")
-  tab.scroll_by(css(".clock"), 0.0, 2000.0)
+  scroll_page(tab, to_the_foot)
   tab.tap("Replay")
   wait(2s)
   expect tab.count(css(".outline")) == 4 and tab.count(css(".change")) == 4
@@ -180,7 +133,7 @@ test "Play and Replay bring the pictures into sight on a phone, from above and f
 }
 
 test "on a small phone held sideways, Play and Replay leave the race in sight" {
-  phone = each((667, 375), (640, 360))
+  phone = each(touch(667, 375), touch(640, 360))
   tab = open_on(phone)
   tab.tap("Play")
   expect_in_sight(tab, phone, ".race, .timeline", 2)
@@ -197,21 +150,21 @@ const phone_heights: List<Int> = [260, 320, 375, 430, 500, 560, 640, 700, 850]
 test "on any phone, from anywhere on the page, Play shows the race, and the rest if there's room" {
   set_time_limit(2m)
   width = phone_widths[each(0..phone_widths.size)]
-  tab = open_on((width, 400))
+  tab = open_on(touch(width, 400))
   if width % 20 == 0 { choose(tab, "Hold Your Breath") }
   for height in phone_heights {
     if min(width, height) > 500 { continue }
     tab.resize(width, height)
-    for from in [-3000.0, 3000.0] {
-      tab.scroll_by(css(".clock"), 0.0, from)
+    for from in [to_the_top, to_the_foot] {
+      scroll_page(tab, from)
       tab.tap("Play")
-      expect_in_sight(tab, (width, height), ".race, .timeline", 2)
+      expect_in_sight(tab, touch(width, height), ".race, .timeline", 2)
       room = F64(height) - tab.bounding_box(css(".timeline")).height
       for (panels, count) in [(".carcass, .queue, .race", 3), (".panel:not(.timeline)", 4)] {
         boxes = tab.bounding_boxes(css(panels))
         bottom = boxes.map(box => box.y + box.height).max() else panic("no panels")
         if bottom - boxes[0].y + 2.0 <= room {
-          expect_in_sight(tab, (width, height), "{panels}, .timeline", count + 1)
+          expect_in_sight(tab, touch(width, height), "{panels}, .timeline", count + 1)
         }
       }
 
@@ -221,7 +174,7 @@ test "on any phone, from anywhere on the page, Play shows the race, and the rest
 }
 
 test "Pause scrolls nothing" {
-  tab = open_on((390, 700))
+  tab = open_on(upright_phone)
   tab.tap("Play")
   scroll_to(tab, ".race")
   sliders = tab.bounding_boxes(css(".slider"))
@@ -230,16 +183,16 @@ test "Pause scrolls nothing" {
 }
 
 test "Play doesn't scroll Pause out of reach, in a window that's too short for the pictures" {
-  screen = each((320, 640), (667, 375), (1280, 520))
+  screen = each(touch(320, 640), touch(667, 375), mouse(1280, 520))
   tab = open_on(screen)
   tab.click("Play")
   expect_in_sight(tab, screen, ".play", 1)
 }
 
 test "an upright phone has room for the three sliders and the race at once" {
-  tab = open_on((390, 700))
+  tab = open_on(upright_phone)
   scroll_to(tab, ".race")
-  expect_in_sight(tab, (390, 700), ".race, .slider, .timeline", 5)
+  expect_in_sight(tab, upright_phone, ".race, .slider, .timeline", 5)
 }
 
 // These have the widest settings, bills and medals, and the last is a new best.
@@ -249,30 +202,21 @@ fn spend_five_tries(tab: BrowserTab) {
   }
 }
 
-fn open_after_five_tries(screen: (Int, Int)) -> BrowserTab {
+fn open_after_five_tries(screen: Screen) -> BrowserTab {
   tab = open_on(screen)
   choose(tab, "All You Can Eat")
   spend_five_tries(tab)
   tab
 }
 
-// Each part is inside the frame, and clear of the others.
-fn expect_to_hold(tab: BrowserTab, frame: Str, parts: Str) {
-  outer = tab.bounding_box(css(frame))
-  boxes = tab.bounding_boxes(css("{frame} :is({parts})"))
-  expect boxes.size > 1 and boxes.filter(box => not is_inside(box, outer)) == []
-  for i, box in boxes { expect boxes[..i].filter(other => other.overlaps(box)) == [] }
-  expect not tab.overflows_horizontally(css(frame))
-}
-
 test "nothing in a special or its menu is cut off, and no try moves a picture, on any screen" {
   set_time_limit(2m)
-  screen = screens[each(0..screens.size)]
+  screen = all_screens[each(0..all_screens.size)]
   tab = open_on(screen)
   choose(tab, "All You Can Eat")
   before = places_on_page(tab)
   spend_five_tries(tab)
-  tab.scroll_by(css(".clock"), 0.0, -2000.0)
+  scroll_page(tab, to_the_top)
   expect places_on_page(tab) == before and not tab.overflows_horizontally(css("html"))
   expect_legible(tab, :verdict)
   expect_to_hold(tab, ".order", "h2, button")
@@ -295,7 +239,7 @@ test "nothing in a special or its menu is cut off, and no try moves a picture, o
 
 test "Tab reaches every control of a special, and brings it into sight" {
   set_time_limit(2m)
-  screen = each((320, 640), (390, 700), (844, 390), (1280, 650))
+  screen = each(touch(320, 640), upright_phone, sideways_phone, mouse(1280, 650))
   tab = open_after_five_tries(screen)
   tab.focus("Today's specials")
   for control in [Text(".order button"), "summary", ".tries .link"]
@@ -311,11 +255,11 @@ test "Tab reaches every control of a special, and brings it into sight" {
 
 test "with five tries listed, Play brings the pictures into sight on a phone" {
   set_time_limit(2m)
-  phone = phones[each(0..phones.size)]
+  phone = each(upright_phone, sideways_phone)
   tab = open_after_five_tries(phone)
-  for from in [-2000.0, 2000.0] {
+  for from in [to_the_top, to_the_foot] {
     tab.press_in(css("li:first-child .try"), "enter")
-    tab.scroll_by(css(".clock"), 0.0, from)
+    scroll_page(tab, from)
     tab.tap("Play")
     expect_in_sight(tab, phone, ".panel", 5)
   }
@@ -323,25 +267,26 @@ test "with five tries listed, Play brings the pictures into sight on a phone" {
 
 test "an upright phone has room for the bill with the sliders and the race, and keeps the notice" {
   set_time_limit(2m)
-  tab = open_after_five_tries((390, 700))
+  tab = open_after_five_tries(upright_phone)
   scroll_to(tab, "h1")
-  expect_in_sight(tab, (390, 700), ".order, .picker, .carcass, .timeline", 4)
+  expect_in_sight(tab, upright_phone, ".order, .picker, .carcass, .timeline", 4)
   scroll_to(tab, ".race")
-  expect_in_sight(tab, (390, 700), ".race, .commentary, .slider, .bill, .timeline", 7)
+  expect_in_sight(tab, upright_phone, ".race, .commentary, .slider, .bill, .timeline", 7)
   scroll_to(tab, ".disclaimer")
-  expect_in_sight(tab, (390, 700), ".try, .disclaimer b, .timeline", 7)
+  expect_in_sight(tab, upright_phone, ".try, .disclaimer b, .timeline", 7)
 }
 
 test "a small laptop has the sliders, the bill, Play and the pictures in sight, however it scrolls" {
   set_time_limit(2m)
-  tab = open_after_five_tries((1280, 650))
+  laptop = mouse(1280, 650)
+  tab = open_after_five_tries(laptop)
   tab.click("Stuck? Ask the coach")
-  for distance in [-2000.0, 2000.0] {
-    tab.scroll_by(css(".clock"), 0.0, distance)
-    expect_in_sight(tab, (1280, 650), ".slider, .bill, .panel", 9)
+  for distance in [to_the_top, to_the_foot] {
+    scroll_page(tab, distance)
+    expect_in_sight(tab, laptop, ".slider, .bill, .panel", 9)
   }
 
-  expect_in_sight(tab, (1280, 650), ".try, .disclaimer", 6)
+  expect_in_sight(tab, laptop, ".try, .disclaimer", 6)
 }
 
 // A search of every whale found none with more than two pennants, or with two closer than these.
@@ -350,7 +295,7 @@ const last_step_pennant = Whale { tonnes: 135, oiliness: 47, oxygen: 48 }
 
 test "a pennant is big enough, covers nothing and moves nothing, on any screen" {
   set_time_limit(2m)
-  tab = open_on(screens[each(0..screens.size)])
+  tab = open_on(all_screens[each(0..all_screens.size)])
   rig(tab, Whale { oxygen: 24 })
   expect tab.count(css(".pennant")) == 0
   (places, height) = (places_on_page(tab), tab.bounding_box(css(".timeline")).height)
@@ -366,7 +311,7 @@ test "a pennant is big enough, covers nothing and moves nothing, on any screen" 
 
 test "the handle lines up with a pennant, and a finger can have either, on any screen" {
   set_time_limit(2m)
-  tab = open_on(screens[each(0..screens.size)])
+  tab = open_on(all_screens[each(0..all_screens.size)])
   rig(tab, closest_pennants)
   for (team, tick) in [("bristles", 149), ("borers", 208)] {
     pennant = css(".pennant.team-{team}")
@@ -391,7 +336,7 @@ test "the handle lines up with a pennant, and a finger can have either, on any s
 }
 
 test "on a phone, Play brings both pennants into sight, and a tap stops the clock at one" {
-  phone = phones[each(0..phones.size)]
+  phone = each(upright_phone, sideways_phone)
   tab = open_on(phone)
   tab.tap("Play")
   wait(1s)
@@ -406,7 +351,7 @@ test "on a phone, Play brings both pennants into sight, and a tap stops the cloc
 }
 
 test "a finger can drag a phone's thin track by the years below it" {
-  tab = open_on(phones[each(0..phones.size)])
+  tab = open_on(each(upright_phone, sideways_phone))
   tab.finger_down(time_slider, 10.0, 32.0)
   tab.finger_move(time_slider, tab.bounding_box(time_slider).width, 32.0)
   tab.finger_up()

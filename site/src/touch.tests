@@ -1,28 +1,18 @@
 // Scrolls, taps and drags with a finger, in Chromium.
 import random
-import test_tabs { BrowserTab, css, open_blank_tab, wait }
+import test_tabs { BrowserTab, css, wait }
 import ./helpers {
-  choose, drag_to, listed, on_show, outline, position, teams_with_trophies, tenths, text_of,
-  thumb_x, time_slider,
+  choose, drag_to, listed, on_show, outline, position, tenths, text_of, thumb_x, time_slider,
+}
+import ./screens {
+  Screen, open_on, scroll_page, scroll_to, scrolled, sideways_phone, to_the_top, touch,
+  upright_phone,
 }
 import ./whale { Slider, Whale }
 
 with test_tabs
 
-const touch_screens: List<(Int, Int)> = [(390, 700), (844, 390), (820, 700)]
 const swipe_length = 144.0
-
-fn open_on(screen: (Int, Int), browser: Str = "tab") -> BrowserTab {
-  tab = open_blank_tab(browser: browser)
-  tab.add_touch_screen()
-  tab.visit("/")
-  tab.set_reduced_motion(true)
-  tab.resize(screen.0, screen.1)
-  tab
-}
-
-fn scrolled(tab: BrowserTab) -> F64 { -tab.bounding_box(css("main")).y }
-fn scroll_to_top(tab: BrowserTab) { tab.scroll_by(css(".clock"), 0.0, -3000.0) }
 
 // Swipes from a point of the target, straight down or, if `down` is negative, up. The page scrolls.
 fn swipe(tab: BrowserTab, target: Str, x: F64, y: F64, down: F64) {
@@ -41,11 +31,11 @@ fn swipe_up_from_timeline(tab: BrowserTab, part: Str, along: F64) {
 }
 
 fn swipe_down_from_oil(tab: BrowserTab) {
-  tab.scroll_by(css(".clock"), 0.0, tab.bounding_box(css(".race")).y.floor())
+  scroll_to(tab, ".race")
   swipe(tab, Slider.oil.label, 80.0 - tab.bounding_box(Slider.oil.label).x, 14.0, swipe_length)
 }
 
-fn hold_breath(screen: (Int, Int)) -> BrowserTab {
+fn hold_breath(screen: Screen) -> BrowserTab {
   tab = open_on(screen)
   choose(tab, "Hold Your Breath")
   tab.type("Oxygen in the water", "20")
@@ -61,9 +51,9 @@ fn is_untried(tab: BrowserTab) -> Bool {
 
 test "scrolling from the timeline spends no try, and shows and wins nothing" {
   set_time_limit(2m)
-  tab = hold_breath(touch_screens[each(0..touch_screens.size)])
+  tab = hold_breath(each(upright_phone, sideways_phone, touch(820, 700)))
   for (part, along) in [(".track", 0.7), (".marks", 0.7), (".track", 1.0)] {
-    scroll_to_top(tab)
+    scroll_page(tab, to_the_top)
     always(() => is_untried(tab), () => swipe_up_from_timeline(tab, part, along))
   }
 
@@ -73,8 +63,8 @@ test "scrolling from the timeline spends no try, and shows and wins nothing" {
 
 test "a tap and a sideways drag still run the clock, and scrolling from a slider keeps the result" {
   set_time_limit(2m)
-  tab = hold_breath((390, 700))
-  scroll_to_top(tab)
+  tab = hold_breath(upright_phone)
+  scroll_page(tab, to_the_top)
   swipe_up_from_timeline(tab, ".track", 0.7)
   width = tab.bounding_box(time_slider).width
   twenty_years = 10.0 + (width - 20.0) * 248.0 / 368.0
@@ -94,7 +84,7 @@ test "a tap and a sideways drag still run the clock, and scrolling from a slider
 }
 
 test "a finger that has gone 10 pixels sideways is still a tap, which counts as it lifts" {
-  tab = hold_breath((390, 700))
+  tab = hold_breath(upright_phone)
   twenty_years = 10.0 + (tab.bounding_box(time_slider).width - 20.0) * 248.0 / 368.0
   tab.finger_down(time_slider, twenty_years, 12.0)
   tab.finger_move(time_slider, twenty_years + 10.0, 12.0)
@@ -104,7 +94,7 @@ test "a finger that has gone 10 pixels sideways is still a tap, which counts as 
 }
 
 test "a finger that has gone 20 pixels sideways is dragging, before it lifts" {
-  tab = hold_breath((390, 700))
+  tab = hold_breath(upright_phone)
   twenty_years = 10.0 + (tab.bounding_box(time_slider).width - 20.0) * 248.0 / 368.0
   tab.finger_down(time_slider, twenty_years, 12.0)
   tab.finger_move(time_slider, twenty_years + 20.0, 12.0)
@@ -114,7 +104,7 @@ test "a finger that has gone 20 pixels sideways is dragging, before it lifts" {
 
 test "scrolling from a slider keeps the whale, and the attempt to beat" {
   set_time_limit(2m)
-  tab = open_on((390, 700))
+  tab = open_on(upright_phone)
   drag_to(tab, :year_50)
   tab.type("Oxygen in the water", "15")
   swipe_down_from_oil(tab)
@@ -131,7 +121,7 @@ test "scrolling from a slider keeps the whale, and the attempt to beat" {
 
 test "scrolling from the timeline doesn't pause play" {
   set_time_limit(2m)
-  tab = open_on((390, 700))
+  tab = open_on(upright_phone)
   tab.tap("Play")
   wait(1s)
   swipe_up_from_timeline(tab, ".track", 0.7)
@@ -144,7 +134,7 @@ test "scrolling from the timeline doesn't pause play" {
 type Scene = playing | rigged_at_ten_years | keyed_at_fifty_years | untried | finished_try
 
 fn open_at(scene: Scene, browser: Str) -> BrowserTab {
-  tab = open_on((390, 700), browser: browser)
+  tab = open_on(upright_phone, browser: browser)
   match scene {
     :playing => tab.tap("Play")
     :rigged_at_ten_years => {
@@ -173,14 +163,14 @@ test "a swipe from any control scrolls, and leaves the game as it is in a browse
   scene = Scene.all[each(0..Scene.all.size)]
   var dice = random.new(Int(scene))
   (tab, untouched) = (open_at(scene, "swipes"), open_at(scene, "rests"))
-  page = css("main")
+  (page, window) = (css("main"), upright_phone.window())
   for i in 0..tab.bounding_boxes(css(controls)).size {
-    scroll_to_top(tab)
-    tab.scroll_by(css(".clock"), 0.0, (tab.bounding_boxes(css(controls))[i].y - 350.0).floor())
+    scroll_page(tab, to_the_top)
+    scroll_page(tab, (tab.bounding_boxes(css(controls))[i].y - window.height / 2.0).floor())
     (box, before) = (tab.bounding_boxes(css(controls))[i], scrolled(tab))
     x = box.x + 1.0 + (box.width - 2.0) * dice.float()
     y = box.y + before + 1.0 + (box.height - 2.0) * dice.float()
-    has_room_below = tab.bounding_box(page).height - before > 700.0 + swipe_length
+    has_room_below = tab.bounding_box(page).height - before > window.height + swipe_length
     down = if has_room_below { -min(swipe_length, box.y) } else { swipe_length }
     always(
       () => tab.screen() == untouched.screen(),
@@ -188,7 +178,8 @@ test "a swipe from any control scrolls, and leaves the game as it is in a browse
         // A finger wobbles as it lands, and seldom goes quite straight.
         tab.finger_down(page, x, y)
         tab.finger_move(page, x + 12.0 * dice.float() - 6.0, y)
-        tab.finger_move(page, (x + down * (dice.float() - 0.5)).clamp(0.0, 389.0), y + down)
+        end = (x + down * (dice.float() - 0.5)).clamp(0.0, window.width - 1.0)
+        tab.finger_move(page, end, y + down)
         if dice.below(4) == 0 { tab.cancel_touch() } else { tab.finger_up() }
       },
     )
@@ -204,12 +195,12 @@ test "a swipe from any control scrolls, and leaves the game as it is in a browse
 test "a swipe at any slant, even one that turns, either scrolls or drags" {
   set_time_limit(3m)
   (slider, turns) = (each(time_slider, Slider.oil.label), each(false, true))
-  tab = open_on((390, 700))
+  tab = open_on(upright_phone)
   for degrees in [0, 30, 44, 45, 46, 60, 90, 120, 134, 136, 180, 200, 224, 226, 270, 314, 316] {
     tab.type(slider, "10")
 
     // Here the sliders are clear of the timeline, and the page can go either way.
-    tab.scroll_by(css(".clock"), 0.0, 450.0 - scrolled(tab))
+    scroll_page(tab, 450.0 - scrolled(tab))
     before = scrolled(tab)
     angle = F64(degrees) * 3.141592653589793 / 180.0
 
@@ -227,8 +218,8 @@ test "a swipe at any slant, even one that turns, either scrolls or drags" {
 }
 
 test "a finger that lands on the timeline while another is scrolling spends no try" {
-  tab = hold_breath((390, 700))
-  scroll_to_top(tab)
+  tab = hold_breath(upright_phone)
+  scroll_page(tab, to_the_top)
   always(
     () => is_untried(tab),
     () => {
@@ -245,7 +236,7 @@ test "a finger that lands on the timeline while another is scrolling spends no t
 }
 
 test "two fingers that swipe up from the timeline together spend no try" {
-  tab = hold_breath((390, 700))
+  tab = hold_breath(upright_phone)
   always(
     () => is_untried(tab),
     () => {
@@ -267,7 +258,7 @@ test "two fingers that swipe up from the timeline together spend no try" {
 
 test "a slider that was locked under a finger is safe to scroll from in the next round" {
   set_time_limit(2m)
-  tab = hold_breath((390, 700))
+  tab = hold_breath(upright_phone)
   for oxygen in 21..=24 {
     drag_to(tab, :year_1)
     tab.type("Oxygen in the water", "{oxygen}")
