@@ -1,21 +1,14 @@
-import test_tabs { BrowserTab, css, open_tab, wait }
-import ./helpers { When, drag_to, time_slider }
+import test_tabs { css, open_tab }
+import ./helpers { When, drag_to, outline, time_slider }
+import ./whale { Whale }
 
 with test_tabs
-
-// These tests only move the size slider, so its ring tells which whale is the previous attempt.
-fn previous_tonnes(tab: BrowserTab) -> Int? {
-  expect tab.count(css(".outline")) == 4 * tab.count(css(".ring"))
-  if tab.count(css(".ring")) == 0 { return none }
-  ["It", "was", tonnes, "tonnes"] = tab.name_of(css(".ring")).words().list() else panic("odd ring")
-  tonnes.to_int()
-}
 
 test "pressing Play records an attempt" {
   tab = open_tab("/")
   tab.click("Play")
   tab.type("Whale size", "30")
-  expect previous_tonnes(tab) == 60
+  expect outline(tab) == Whale { tonnes: 60 }
 }
 
 test "pressing Pause records the whale that was rigged during play" {
@@ -23,9 +16,9 @@ test "pressing Pause records the whale that was rigged during play" {
   tab.click("Play")
   tab.type("Whale size", "100")
   tab.click("Pause")
-  expect previous_tonnes(tab) == 60
+  expect outline(tab) == Whale { tonnes: 60 }
   tab.type("Whale size", "30")
-  expect previous_tonnes(tab) == 100
+  expect outline(tab) == Whale { tonnes: 100 }
 }
 
 test "backing a team, or having the coach rig the whale before fifty years, records no attempt" {
@@ -66,6 +59,7 @@ test "the previous attempt is the last other whale that was played or settled on
 
     if step is not :resize(_) { is_over = step == :drag(:year_50) }
     if step is not :resize(_) or is_over { history.push(tonnes) }
-    expect previous_tonnes(tab) == history.last_where(other => other != tonnes)
+    to_beat = history.last_where(other => other != tonnes)
+    expect outline(tab) == to_beat.map(other => Whale { tonnes: other })
   }
 }

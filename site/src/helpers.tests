@@ -83,9 +83,12 @@ pub fn teams_with_trophies(tab: BrowserTab) -> List<Team> {
   Team.all.filter(team => tab.count(css(".team-{team.name} .trophy")) == 1)
 }
 
-pub fn position(tab: BrowserTab, slider: Slider) -> Int {
-  tab.value(slider.label).to_int() else panic("a slider isn't at a whole number")
+fn number_on(tab: BrowserTab, control: Str) -> Int {
+  tab.value(control).to_int() else panic("{control} isn't at a whole number")
 }
+
+pub fn position(tab: BrowserTab, slider: Slider) -> Int { number_on(tab, slider.label) }
+pub fn tick_on_show(tab: BrowserTab) -> Int { number_on(tab, time_slider) }
 
 pub fn on_show(tab: BrowserTab) -> Whale {
   Whale {
@@ -95,18 +98,24 @@ pub fn on_show(tab: BrowserTab) -> Whale {
   }
 }
 
-// The previous attempt differs from the whale on show wherever a slider has a ring.
+// The whale to beat, as the sliders' rings give it. A slider has a ring just where that whale
+// differs from the one on show, and the race has its four outlines whenever there's a ring.
 pub fn outline(tab: BrowserTab) -> Whale? {
-  if tab.count(css(".outline")) == 0 { return none }
-  var previous = on_show(tab)
+  rings = tab.count(css(".ring"))
+  expect tab.count(css(".outline")) == (if rings == 0 { 0 } else { 4 })
+  if rings == 0 { return none }
+
+  var whale = on_show(tab)
   for slider in Slider.all {
     ring = css(".slider-{slider.name} .ring")
     if tab.count(ring) == 0 { continue }
-    setting = tab.name_of(ring).replace("It was ", "").replace(slider.unit, "")
-    previous = previous.adjusted(slider, setting.to_int() else panic("odd ring"))
+    setting = tab.name_of(ring).strip_prefix("It was ")?.strip_suffix(slider.unit)?.to_int()
+      else panic("odd ring")
+    expect setting != whale.setting(slider)
+    whale = whale.adjusted(slider, setting)
   }
 
-  previous
+  whale
 }
 
 // How far along a slider its thumb's middle is, at a setting.

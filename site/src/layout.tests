@@ -1,7 +1,8 @@
 // Measures the page in Chromium, on screens from a small phone to a desktop.
 import test_tabs { BrowserTab, css, role, wait }
 import ./helpers {
-  borers_lead, bristles_lead, busy_steps, choose, play_out, rig, tenths, text_of, time_slider,
+  borers_lead, bristles_lead, busy_steps, choose, play_out, rig, tenths, text_of, tick_on_show,
+  time_slider,
 }
 import ./highlights
 import ./meal { Meal }
@@ -328,7 +329,7 @@ test "the handle lines up with a pennant, and a finger can have either, on any s
     expect (tab.bounding_box(css(".future")).x - middle).abs() < 0.5
     handle = middle - tab.bounding_box(time_slider).x
     tab.finger_down(time_slider, handle, 12.0)
-    expect ((tab.value(time_slider).to_int() else panic("odd time")) - tick).abs() <= 1
+    expect (tick_on_show(tab) - tick).abs() <= 1
     tab.finger_move(time_slider, 0.0, 12.0)
     tab.finger_up()
     expect tab.value(time_slider) == "0"

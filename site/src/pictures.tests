@@ -1,24 +1,19 @@
 // Reads each picture back, and compares it with the one instant that the controls ask for.
 import test_tabs { BrowserTab, css, open_tab }
 import ./clock { Tick, full_time }
-import ./helpers { rig, tenths, text_of, time_slider }
+import ./helpers { on_show, rig, tenths, text_of, tick_on_show, time_slider }
 import ./highlights
 import ./meal { Instant, Meal }
 import ./patter
 import ./teams { Food, Team }
 import ./turns
-import ./whale { Slider, Whale }
+import ./whale { Whale }
 
 with test_tabs
 
 pub fn expect_one_instant(tab: BrowserTab) {
-  dinner = Meal(Whale {
-    tonnes: position(tab, Slider.size.label),
-    oiliness: position(tab, Slider.oil.label),
-    oxygen: position(tab, Slider.oxygen.label),
-  })
-
-  now = dinner.at(position(tab, time_slider))
+  dinner = Meal(on_show(tab))
+  now = dinner.at(tick_on_show(tab))
   expect tab.texts(css(".when, .clock")) == List.filled(4, clock.describe(now.tick))
   expect_carcass(tab, now)
   expect_queue(tab, now)
@@ -40,10 +35,6 @@ fn expect_commentary(tab: BrowserTab, dinner: Meal, now: Instant) {
   }
 
   expect tab.texts(css(".remark, .earlier")) == dated[..min(2, dated.size)]
-}
-
-fn position(tab: BrowserTab, slider: Str) -> Int {
-  tab.value(slider).to_int() else panic("{slider} isn't at a whole number")
 }
 
 fn expect_carcass(tab: BrowserTab, now: Instant) {
@@ -116,7 +107,7 @@ test "every picture keeps up with the clock at each step of a meal" {
   tab = open_tab("/")
   for tick in from..=to {
     tab.type(time_slider, "{tick}")
-    expect position(tab, time_slider) == tick
+    expect tick_on_show(tab) == tick
     expect_one_instant(tab)
   }
 }

@@ -2,13 +2,6 @@ import test_tabs { BrowserTab, css, open_tab, wait }
 import ./helpers { drag_through, drag_to, on_show, outline, position, thumb_x, time_slider }
 import ./whale { Whale }
 
-fn rings(tab: BrowserTab) -> List<Text> {
-  Slider.all.filter_map(slider => {
-    ring = css(".slider-{slider.name} .ring")
-    if tab.count(ring) == 0 { none } else { some("{slider.name}: {tab.name_of(ring)}") }
-  })
-}
-
 test "pressing a ring takes its slider back to the previous attempt" with test_tabs {
   tab = open_tab("/")
   drag_to(tab, :year_1)
@@ -41,24 +34,24 @@ test "a whale that's settled on at fifty years is the outline for the next" with
   drag_through(tab, :oil, [70])
   tab.pointer_up()
   expect tab.texts(css(".change")) == ["±0.0", "±0.0", "−0.8", "+7.7"]
-  expect rings(tab) == ["oil: It was 50%"]
+  expect on_show(tab) == Whale { oiliness: 70, oxygen: 15 } and outline(tab) == Whale { oxygen: 15 }
 
   tab.click("Stuck? Ask the coach")
   tab.click("Rig it for me")
   expect tab.texts(css(".change")) == ["−1.4", "+0.3", "±0.0", "−2.4"]
   drag_through(tab, :size, [100])
   expect tab.texts(css(".reading")) == ["100 tonnes", "65%", "15%"]
-  expect rings(tab) == ["size: It was 80 tonnes"]
+  expect outline(tab) == Whale { tonnes: 80, oiliness: 65, oxygen: 15 }
 }
 
 test "key presses in a row are one drag, which ends when the slider is left" with test_tabs {
   tab = open_tab("/")
   drag_to(tab, :year_50)
   for _ in 0..5 { tab.press_in(Slider.oxygen.label, "left") }
-  expect position(tab, :oxygen) == 85 and rings(tab) == ["oxygen: It was 90%"]
+  expect on_show(tab) == Whale { oxygen: 85 } and outline(tab) == Whale {}
   expect tab.texts(css(".change")) == ["±0.0", "±0.0", "−0.1", "+0.2"]
   tab.press("shift+tab")
-  expect rings(tab) == ["oxygen: It was 90%"]
+  expect on_show(tab) == Whale { oxygen: 85 } and outline(tab) == Whale {}
   tab.press("right")
   expect outline(tab) == Whale { oxygen: 85 }
 }
@@ -70,7 +63,7 @@ test "letting go at twenty years records nothing" with test_tabs {
   tab.pointer_up()
   drag_through(tab, :oil, [70])
   tab.pointer_up()
-  expect rings(tab) == ["oil: It was 50%", "oxygen: It was 90%"]
+  expect on_show(tab) == Whale { oiliness: 70, oxygen: 15 } and outline(tab) == Whale {}
 }
 
 test "a whale that a drag is passing as the clock runs out is no attempt" with test_tabs {
@@ -82,9 +75,9 @@ test "a whale that a drag is passing as the clock runs out is no attempt" with t
   expect tab.is_visible("Replay")
   tab.point_at(Slider.oxygen.label, thumb_x(tab, :oxygen, 15), 14.0)
   tab.pointer_up()
-  expect rings(tab) == ["oxygen: It was 90%"]
+  expect on_show(tab) == Whale { oxygen: 15 } and outline(tab) == Whale {}
   drag_through(tab, :oxygen, [50])
-  expect rings(tab) == ["oxygen: It was 15%"]
+  expect on_show(tab) == Whale { oxygen: 50 } and outline(tab) == Whale { oxygen: 15 }
 }
 
 test "with a finger on each of two sliders, the last to let go settles the whale" with test_tabs {

@@ -2,7 +2,8 @@
 import random
 import test_tabs { BrowserTab, css, wait }
 import ./helpers {
-  choose, drag_to, listed, on_show, outline, position, tenths, text_of, thumb_x, time_slider,
+  choose, drag_to, listed, on_show, outline, position, tenths, text_of, thumb_x, tick_on_show,
+  time_slider,
 }
 import ./screens {
   Screen, open_on, scroll_page, scroll_to, scrolled, sideways_phone, to_the_top, touch,
@@ -98,7 +99,7 @@ test "a finger that has gone 20 pixels sideways is dragging, before it lifts" {
   twenty_years = 10.0 + (tab.bounding_box(time_slider).width - 20.0) * 248.0 / 368.0
   tab.finger_down(time_slider, twenty_years, 12.0)
   tab.finger_move(time_slider, twenty_years + 20.0, 12.0)
-  expect (tab.value(time_slider).to_int() else panic("odd time")) > 248
+  expect tick_on_show(tab) > 248
   expect text_of(tab, ".bill").ends_with("Tries left 4")
 }
 
