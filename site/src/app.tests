@@ -1,5 +1,5 @@
 import test_tabs { BrowserTab, css, open_blank_tab, open_tab, wait }
-import ./helpers { When, drag_to, tenths, text_of, time_slider }
+import ./helpers { When, drag_to, handle_x, tenths, text_of, time_slider }
 import ./pictures { expect_one_instant }
 
 with test_tabs
@@ -62,7 +62,7 @@ test "a laptop shows the pictures and the timeline together, and a phone keeps t
 
 test "the timeline can be dragged past its end with a pointer, and stepped with the keys" {
   tab = open_tab("/")
-  tab.point_at(time_slider, 10.0, 30.0)
+  tab.point_at(time_slider, handle_x(tab, 0), 30.0)
   tab.pointer_down()
   tab.point_at(time_slider, tab.bounding_box(time_slider).width + 15.0, 30.0)
   expect text_of(tab, ".clock") == "50 years" and pictures_agree(tab)

@@ -1,5 +1,7 @@
 import test_tabs { BrowserTab, css, open_blank_tab, open_tab, wait }
-import ./helpers { choose, drag_to, listed, play_out, press_try, text_of, time_slider }
+import ./helpers {
+  choose, drag_to, drag_to_tick, fifty_years, listed, play_out, press_try, text_of,
+}
 import ./whale { Whale }
 
 with test_tabs
@@ -45,7 +47,7 @@ test "a best is still new after a step back, but a replay or an equal bill isn't
   tab = open_tab("/")
   choose(tab, "Hold Your Breath")
   play_out(tab, Whale { oxygen: 20 })
-  for tick in ["367", "368"] { tab.type(time_slider, tick) }
+  for tick in [fifty_years - 1, fifty_years] { drag_to_tick(tab, tick) }
   expect text_of(tab, ".receipt") == "Bill 70 · Gold · New best!"
   tab.click("Replay")
   drag_to(tab, :year_50)
@@ -90,7 +92,7 @@ test "free play earns no medal, and nor does a try that stops a step short" {
   expect text_of(tab, ".tally") == "Won with 1 of 4" and tab.count(css(".receipt")) == 0
   choose(tab, "Hold Your Breath")
   tab.type("Oxygen in the water", "7")
-  tab.type(time_slider, "367")
+  drag_to_tick(tab, fifty_years - 1)
   tab.click("Back to free play")
   expect on_menu(tab) == []
 }
@@ -101,7 +103,7 @@ test "two tabs keep the better bill, whichever wins first, and if they win at on
   for (tab, oxygen) in [(first, early), (second, late)] {
     choose(tab, "Hold Your Breath")
     tab.type("Oxygen in the water", oxygen)
-    tab.type(time_slider, "366")
+    drag_to_tick(tab, fifty_years - 2)
   }
 
   first.click("Play")

@@ -1,6 +1,6 @@
 import test_tabs { css, open_tab, wait }
 import ./helpers {
-  choose, drag_to, listed, on_show, outline, play_out, teams_with_trophies, text_of,
+  choose, drag_to, listed, on_show, outline, play_out, rail_middle, teams_with_trophies, text_of,
 }
 import ./pictures { expect_one_instant }
 import ./teams { Team }
@@ -78,7 +78,7 @@ test "neither the mouse nor the keys can change a special's team or its locked s
 
   // A test can't aim at a disabled control, so this aims at the box that each one fills.
   for box in [".slider-size .track", ".choice.team-bristles"] {
-    tab.point_at(css(box), 20.0, 14.0)
+    tab.point_at(css(box), 20.0, rail_middle)
     tab.pointer_down()
     tab.pointer_up()
     tab.press("right")

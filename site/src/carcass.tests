@@ -1,5 +1,5 @@
 import test_tabs { BrowserTab, css, open_tab }
-import ./helpers { drag_to, rig, tenths, time_slider }
+import ./helpers { drag_to, drag_to_tick, rig, tenths }
 import ./whale { Whale }
 
 with test_tabs
@@ -94,7 +94,7 @@ test "each part of the whale shrinks with its figure, and never grows back" {
   (full_size, fresh) = (drawn_size(tab, part), tenths(tab, ".larder b")[Int(part.food)])
   var before = 1.0
   for tick in 8..=288 by 8 {
-    tab.type(time_slider, "{tick}")
+    drag_to_tick(tab, tick)
     share = F64(tenths(tab, ".larder b")[Int(part.food)]) / F64(fresh)
     drawn = drawn_size(tab, part) / full_size
     expect drawn <= before

@@ -1,5 +1,5 @@
 import test_tabs { css, open_tab }
-import ./helpers { busy_steps, drag_to, rig, text_of, time_slider }
+import ./helpers { busy_steps, drag_to, drag_to_tick, fifty_years, rig, text_of }
 import ./highlights { Event }
 import ./meal { Meal }
 import ./whale { Whale }
@@ -19,7 +19,7 @@ test "the commentary follows the clock both ways, and follows the sliders" with 
 
 test "an old remark isn't passed off as news" with test_tabs {
   tab = open_tab("/")
-  tab.type(time_slider, "364")
+  drag_to_tick(tab, fifty_years - 4)
   expect text_of(tab, ".clock") == "49 years"
   expect text_of(tab, ".remark") == "40 years: Ten years to go. No whale. I'm paid by the decade."
 }
@@ -28,7 +28,7 @@ test "a change of lead at forty years is called on a phone" with test_tabs {
   tab = open_tab("/")
   tab.resize(390, 700)
   rig(tab, Whale { tonnes: 107, oiliness: 66, oxygen: 31 })
-  tab.type(time_slider, "328")
+  drag_to_tick(tab, 328)
   expect text_of(tab, ".remark")
     == "40 years: Mats lead. A carpet is winning. Dark day. Ten years to go."
 }
@@ -37,13 +37,13 @@ test "four events are told together, from their own step until the next news" wi
   tab = open_tab("/")
   tab.resize(390, 700)
   rig(tab, Whale { tonnes: 10, oiliness: 71, oxygen: 20 })
-  tab.type(time_slider, "267")
+  drag_to_tick(tab, 267)
   for words in ["Mats lead", "Mats out", "Mats stop", "ast diner", "Half time"] {
     expect not tab.has_text(css(".commentary"), words)
   }
 
-  for tick in ["268", "269"] {
-    tab.type(time_slider, tick)
+  for tick in [268, 269] {
+    drag_to_tick(tab, tick)
     expect text_of(tab, ".remark")
       == "25 years: Mats lead. A carpet is winning. Dark day. "
         + "Mats out. Borers the last diner. Half time."
@@ -75,7 +75,7 @@ test "all of a step's events are told under one date, the biggest in full, on an
   tab.resize(width, height)
   for (whale, tick) in busy_steps {
     rig(tab, whale)
-    tab.type(time_slider, "{tick}")
+    drag_to_tick(tab, tick)
     events = highlights.find(Meal(whale)).filter(told => told.tick == tick).map(told => told.event)
     biggest = events.first_where(event => event is :wins(_) | :dead_heat)
       else events.first_where(event => event is :takes_lead(_))

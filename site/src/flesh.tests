@@ -1,7 +1,7 @@
 // These tests feel over the drawing with the pointer, since a bounding box has water in its
 // corners.
 import test_tabs { BoundingBox, BrowserTab, css, open_tab }
-import ./helpers { rig, time_slider }
+import ./helpers { drag_to_tick, rig }
 import ./whale { Whale }
 
 with test_tabs
@@ -11,7 +11,7 @@ fn open_at(tick: Int) -> BrowserTab {
   tab = open_tab("/")
   tab.set_reduced_motion(true)
   rig(tab, Whale { tonnes: 150, oiliness: 10, oxygen: 5 })
-  tab.type(time_slider, "{tick}")
+  drag_to_tick(tab, tick)
   tab
 }
 

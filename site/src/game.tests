@@ -1,5 +1,5 @@
 import test_tabs { css, open_tab }
-import ./helpers { When, drag_to, outline, time_slider }
+import ./helpers { When, drag_to, drag_to_tick, outline }
 import ./whale { Whale }
 
 with test_tabs
@@ -52,7 +52,7 @@ test "the previous attempt is the last other whale that was played or settled on
       :press_button => tab.click(css(".play"))
       :drag(when) => {
         // A slider says nothing when it's set to where it already is.
-        tab.type(time_slider, "1")
+        drag_to_tick(tab, 1)
         drag_to(tab, when)
       }
     }

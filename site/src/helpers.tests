@@ -21,7 +21,7 @@ pub const busy_steps: List<(Whale, Int)> = [
   (Whale { tonnes: 14, oiliness: 61, oxygen: 26 }, 268),
   (Whale { tonnes: 18, oiliness: 37, oxygen: 8 }, 268),
   (Whale { tonnes: 38, oiliness: 68, oxygen: 25 }, 328),
-  (Whale { tonnes: 85, oiliness: 61, oxygen: 33 }, 368),
+  (Whale { tonnes: 85, oiliness: 61, oxygen: 33 }, fifty_years),
   (Whale { tonnes: 10, oiliness: 10, oxygen: 38 }, 213),
   (Whale { tonnes: 48, oiliness: 10, oxygen: 18 }, 107),
 ]
@@ -32,17 +32,23 @@ pub const time_slider = "Time since the whale landed"
 pub const bristles_lead = "Bristles take the lead: 5 years, 5 months"
 pub const borers_lead = "Borers take the lead: 18 years, 9 months"
 
+// Steps of the timeline. They're written out, so that a slip in clock.stet can't move them too.
+pub const ten_years = 208
+pub const twenty_years = 248
+pub const fifty_years = 368
+
 // The places on the timeline that the tests visit.
 pub table When | tick: Int {
   touchdown    | 0
   year_1       | 52
   year_3       | 117
-  year_10      | 208
+  year_10      | ten_years
   year_30      | 288
-  year_50      | 368
+  year_50      | fifty_years
 }
 
-pub fn drag_to(tab: BrowserTab, when: When) { tab.type(time_slider, "{when.tick}") }
+pub fn drag_to_tick(tab: BrowserTab, tick: Int) { tab.type(time_slider, "{tick}") }
+pub fn drag_to(tab: BrowserTab, when: When) { drag_to_tick(tab, when.tick) }
 
 pub fn rig(tab: BrowserTab, whale: Whale) {
   for slider in Slider.all { tab.type(slider.label, "{whale.setting(slider)}") }
@@ -118,19 +124,39 @@ pub fn outline(tab: BrowserTab) -> Whale? {
   whale
 }
 
+// Half the height of a slider's rail, and of a phone's timeline track, in pixels.
+pub const rail_middle = 14.0
+pub const track_middle = 12.0
+
+const thumb_width = 22.0
+const handle_width = 20.0
+
 // How far along a slider its thumb's middle is, at a setting.
 pub fn thumb_x(tab: BrowserTab, slider: Slider, setting: Int) -> F64 {
   along = F64(setting - slider.low) / F64(slider.high - slider.low)
-  11.0 + (tab.bounding_box(slider.label).width - 22.0) * along
+  thumb_width / 2.0 + (tab.bounding_box(slider.label).width - thumb_width) * along
+}
+
+// The same for the timeline's handle.
+pub fn handle_x(tab: BrowserTab, tick: Int) -> F64 {
+  along = F64(tick) / F64(fifty_years)
+  handle_width / 2.0 + (tab.bounding_box(time_slider).width - handle_width) * along
 }
 
 // Takes a slider's thumb with the mouse, drags it through the settings, and keeps hold of it.
 pub fn drag_through(tab: BrowserTab, slider: Slider, settings: [Int]) {
-  tab.point_at(slider.label, thumb_x(tab, slider, position(tab, slider)), 14.0)
+  tab.point_at(slider.label, thumb_x(tab, slider, position(tab, slider)), rail_middle)
   tab.pointer_down()
   for setting in settings {
-    tab.point_at(slider.label, thumb_x(tab, slider, setting), 14.0)
+    tab.point_at(slider.label, thumb_x(tab, slider, setting), rail_middle)
   }
+}
+
+// The same with a finger, straight to one setting.
+pub fn drag_with_finger(tab: BrowserTab, slider: Slider, setting: Int, finger: Int = 1) {
+  from = thumb_x(tab, slider, position(tab, slider))
+  tab.finger_down(slider.label, from, rail_middle, finger: finger)
+  tab.finger_move(slider.label, thumb_x(tab, slider, setting), rail_middle, finger: finger)
 }
 
 // The text of the one element that matches.

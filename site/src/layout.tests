@@ -1,8 +1,8 @@
 // Measures the page in Chromium, on screens from a small phone to a desktop.
 import test_tabs { BrowserTab, css, role, wait }
 import ./helpers {
-  borers_lead, bristles_lead, busy_steps, choose, play_out, rig, tenths, text_of, tick_on_show,
-  time_slider,
+  borers_lead, bristles_lead, busy_steps, choose, drag_to, drag_to_tick, fifty_years, handle_x,
+  play_out, rig, tenths, text_of, tick_on_show, time_slider, track_middle,
 }
 import ./highlights
 import ./meal { Meal }
@@ -34,16 +34,16 @@ test "no words or figures are cut off or run together, on any screen" {
   tab = open_on(all_screens[each(0..all_screens.size)])
 
   // The first whale is left as an outline. The others have the longest speeds, times and remarks.
-  tab.type(time_slider, "1")
+  drag_to_tick(tab, 1)
   for whale in [
     Whale { tonnes: 150, oiliness: 10, oxygen: 100 },
     Whale { tonnes: 40, oxygen: 15 },
   ] {
     rig(tab, whale)
-    for tick in [0, 70, 100, 207, 268, 327, 367, 368] {
-      tab.type(time_slider, "{tick}")
+    for tick in [0, 70, 100, 207, 268, 327, fifty_years - 1, fifty_years] {
+      drag_to_tick(tab, tick)
       for panel in Panel.all {
-        if panel != :verdict or tick == 368 { expect_legible(tab, panel) }
+        if panel != :verdict or tick == fifty_years { expect_legible(tab, panel) }
       }
     }
   }
@@ -52,7 +52,7 @@ test "no words or figures are cut off or run together, on any screen" {
 test "the fastest gasping team's speed fits the queue, on any screen" {
   tab = open_on(all_screens[each(0..all_screens.size)])
   rig(tab, Whale { tonnes: 150, oiliness: 10, oxygen: 7 })
-  tab.type(time_slider, "19")
+  drag_to_tick(tab, 19)
   expect tab.texts(css(".doing"))[0] == "Gasping, 5,165 kg a year"
   expect_legible(tab, :queue)
 }
@@ -60,7 +60,7 @@ test "the fastest gasping team's speed fits the queue, on any screen" {
 test "the busiest news fits its box, and moves no picture or slider, on any screen" {
   set_time_limit(2m)
   tab = open_on(all_screens[each(0..all_screens.size)])
-  tab.type(time_slider, "1")
+  drag_to_tick(tab, 1)
   quiet = places_on_page(tab)
   for (whale, busy) in busy_steps {
     rig(tab, whale)
@@ -68,7 +68,7 @@ test "the busiest news fits its box, and moves no picture or slider, on any scre
     // When the next news comes, a large screen keeps this as the earlier remark.
     next = highlights.find(Meal(whale)).first_where(told => told.tick > busy)?.tick else busy
     for tick in [busy, next] {
-      tab.type(time_slider, "{tick}")
+      drag_to_tick(tab, tick)
       expect_legible(tab, :commentary)
       expect is_inside(tab.bounding_box(css(".remark span")), tab.bounding_box(css(".remark")))
       expect places_on_page(tab) == quiet
@@ -124,7 +124,7 @@ test "Play and Replay bring the pictures into sight on a phone, from above and f
   expect_in_sight(tab, phone, ".panel", 5)
 
   // The second whale has an outline and changes to show.
-  tab.type(time_slider, "368")
+  drag_to(tab, :year_50)
   tab.type("Oxygen in the water", "15")
   scroll_page(tab, to_the_foot)
   tab.tap("Replay")
@@ -138,7 +138,7 @@ test "on a small phone held sideways, Play and Replay leave the race in sight" {
   tab = open_on(phone)
   tab.tap("Play")
   expect_in_sight(tab, phone, ".race, .timeline", 2)
-  tab.type(time_slider, "368")
+  drag_to(tab, :year_50)
   scroll_to(tab, ".rig")
   tab.tap("Replay")
   expect_in_sight(tab, phone, ".race, .timeline", 2)
@@ -294,6 +294,8 @@ test "a small laptop has the sliders, the bill, Play and the pictures in sight, 
 const closest_pennants = Whale { tonnes: 60, oiliness: 10, oxygen: 100 }
 const last_step_pennant = Whale { tonnes: 135, oiliness: 47, oxygen: 48 }
 
+const pennant_size = 24.0
+
 test "a pennant is big enough, covers nothing and moves nothing, on any screen" {
   set_time_limit(2m)
   tab = open_on(all_screens[each(0..all_screens.size)])
@@ -302,8 +304,8 @@ test "a pennant is big enough, covers nothing and moves nothing, on any screen" 
   (places, height) = (places_on_page(tab), tab.bounding_box(css(".timeline")).height)
   for whale in [closest_pennants, last_step_pennant] {
     rig(tab, whale)
-    expect tab.bounding_boxes(css(".pennant")).map(box => min(box.width, box.height) >= 24.0)
-      == [true, true]
+    boxes = tab.bounding_boxes(css(".pennant"))
+    expect boxes.map(box => min(box.width, box.height) >= pennant_size) == [true, true]
     expect_to_hold(tab, ".timeline", ".pennant, .play, .clock, .sum, .future span, .marks span")
     expect_to_hold(tab, ".timeline", ".pennant, input")
     expect places_on_page(tab) == places and tab.bounding_box(css(".timeline")).height == height
@@ -318,19 +320,19 @@ test "the handle lines up with a pennant, and a finger can have either, on any s
     pennant = css(".pennant.team-{team}")
 
     // The handle is just past the pennant, as it is after a drag that missed.
-    for (x, y) in [(1.0, 1.0), (23.0, 23.0)] {
-      tab.type(time_slider, "{tick + 2}")
+    for (x, y) in [(1.0, 1.0), (pennant_size - 1.0, pennant_size - 1.0)] {
+      drag_to_tick(tab, tick + 2)
       tab.finger_down(pennant, x, y)
       tab.finger_up()
       expect tab.value(time_slider) == "{tick}"
     }
 
-    middle = tab.bounding_box(pennant).x + 12.0
+    middle = tab.bounding_box(pennant).x + pennant_size / 2.0
     expect (tab.bounding_box(css(".future")).x - middle).abs() < 0.5
     handle = middle - tab.bounding_box(time_slider).x
-    tab.finger_down(time_slider, handle, 12.0)
+    tab.finger_down(time_slider, handle, track_middle)
     expect (tick_on_show(tab) - tick).abs() <= 1
-    tab.finger_move(time_slider, 0.0, 12.0)
+    tab.finger_move(time_slider, 0.0, track_middle)
     tab.finger_up()
     expect tab.value(time_slider) == "0"
   }
@@ -353,8 +355,9 @@ test "on a phone, Play brings both pennants into sight, and a tap stops the cloc
 
 test "a finger can drag a phone's thin track by the years below it" {
   tab = open_on(each(upright_phone, sideways_phone))
-  tab.finger_down(time_slider, 10.0, 32.0)
-  tab.finger_move(time_slider, tab.bounding_box(time_slider).width, 32.0)
+  below_the_track = 32.0
+  tab.finger_down(time_slider, handle_x(tab, 0), below_the_track)
+  tab.finger_move(time_slider, tab.bounding_box(time_slider).width, below_the_track)
   tab.finger_up()
   expect text_of(tab, ".clock") == "50 years"
 }

@@ -1,5 +1,5 @@
 import test_tabs { BrowserTab, open_tab, wait }
-import ./helpers { drag_to, survey, text_of, time_slider }
+import ./helpers { drag_to, drag_to_tick, survey, ten_years, text_of, time_slider }
 import ./highlights
 import ./meal { Meal }
 
@@ -38,7 +38,7 @@ test "the touchdown is up for a second and a half, on Play and on Replay" with t
 
 test "the result comes three to four seconds after the first whale has gone" with test_tabs {
   tab = open_tab("/")
-  tab.type(time_slider, "280")
+  drag_to_tick(tab, 280)
   tab.click("Play")
   while not says(tab, "Bone gone") { wait(5ms) }
   expect text_of(tab, ".clock") == "28 years, 3 months"
@@ -64,7 +64,7 @@ test "Pause and dragging act at once, in the middle of a slow step" with test_ta
   drag_to(tab, :year_10)
   expect text_of(tab, ".clock") == "10 years"
   wait(5s)
-  expect tab.value(time_slider) == "208"
+  expect tab.value(time_slider) == "{ten_years}"
 }
 
 test "a slider that brings the whale back brings back the usual pace" with test_tabs {

@@ -1,7 +1,8 @@
 import test_tabs { css, open_tab, role, wait }
 import ./helpers {
-  borers_lead, bristles_lead, choose, drag_to, listed, outline, pennant_names, play_out, press_try,
-  rig, survey, teams_with_trophies, tenths, text_of, time_slider,
+  borers_lead, bristles_lead, choose, drag_to, fifty_years, handle_x, listed, outline,
+  pennant_names, play_out, press_try, rig, survey, teams_with_trophies, tenths, text_of,
+  time_slider,
 }
 import ./whale { Whale }
 
@@ -71,7 +72,7 @@ test "a pennant at fifty years earns the trophy, and leaves the handle free" wit
   expect teams_with_trophies(tab) == [:borers]
 
   track = tab.bounding_box(time_slider)
-  tab.point_at(time_slider, track.width - 10.0, track.height / 2.0)
+  tab.point_at(time_slider, handle_x(tab, fifty_years), track.height / 2.0)
   tab.pointer_down()
   tab.point_at(time_slider, 0.0, track.height / 2.0)
   tab.pointer_up()

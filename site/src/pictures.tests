@@ -1,7 +1,7 @@
 // Reads each picture back, and compares it with the one instant that the controls ask for.
 import test_tabs { BrowserTab, css, open_tab }
 import ./clock { Tick, full_time }
-import ./helpers { on_show, rig, tenths, text_of, tick_on_show, time_slider }
+import ./helpers { drag_to_tick, on_show, rig, tenths, text_of, tick_on_show }
 import ./highlights
 import ./meal { Instant, Meal }
 import ./patter
@@ -106,7 +106,7 @@ test "every picture keeps up with the clock at each step of a meal" {
   (from, to) = each((0, 92), (92, 184), (184, 276), (276, full_time))
   tab = open_tab("/")
   for tick in from..=to {
-    tab.type(time_slider, "{tick}")
+    drag_to_tick(tab, tick)
     expect tick_on_show(tab) == tick
     expect_one_instant(tab)
   }
@@ -114,7 +114,7 @@ test "every picture keeps up with the clock at each step of a meal" {
 
 test "every picture follows a change of whale, at any time" (whale: Whale, tick: Tick) {
   tab = open_tab("/")
-  tab.type(time_slider, "{tick}")
+  drag_to_tick(tab, tick)
   rig(tab, whale)
   expect_one_instant(tab)
 }

@@ -1,5 +1,5 @@
 import test_tabs { BrowserTab, css, open_tab }
-import ./helpers { drag_to, rig, text_of, time_slider }
+import ./helpers { drag_to, drag_to_tick, rig, text_of, twenty_years }
 import ./meal { Meal }
 import ./whale { Whale }
 
@@ -42,12 +42,12 @@ test "in thin oxygen the borers gasp, and the mats get past them" {
 test "a gasping team shows its speed once it has scored" {
   tab = open_tab("/")
   rig(tab, Whale { tonnes: 52, oiliness: 32, oxygen: 35 })
-  tab.type(time_slider, "248")
+  drag_to_tick(tab, twenty_years)
   expect places(tab)[..2] == ["1. Borers", "2. Mats"]
   expect tab.texts(css(".doing"))[2..] == ["Gasping, 302 kg a year", "176 kg a year"]
 
   rig(tab, Whale { tonnes: 150, oiliness: 10, oxygen: 5 })
-  tab.type(time_slider, "10")
+  drag_to_tick(tab, 10)
   expect text_of(tab, ".team-borers .doing") == "Gasping"
 }
 
@@ -59,7 +59,7 @@ test "the teams change places at the very step at which their order changes" {
   for change in 1..orders.size {
     if orders[change] == orders[change - 1] { continue }
     for tick in [change - 1, change] {
-      tab.type(time_slider, "{tick}")
+      drag_to_tick(tab, tick)
       line = tab.bounding_box(css(".queue ul"))
       parties = tab.bounding_boxes(css(".party"))
       for place, team in orders[tick] {
@@ -74,7 +74,7 @@ test "two fast eaters' speeds don't run together on a phone" {
   tab.set_reduced_motion(true)
   tab.resize(360, 740)
   tab.type("Whale size", "150")
-  tab.type(time_slider, "70")
+  drag_to_tick(tab, 70)
   speeds = tab.bounding_boxes(css(".doing"))
   expect not speeds[0].overlaps(speeds[1])
 }

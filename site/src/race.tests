@@ -1,5 +1,5 @@
 import test_tabs { BrowserTab, css, open_tab, wait }
-import ./helpers { drag_through, drag_to, tenths, time_slider }
+import ./helpers { drag_through, drag_to, drag_to_tick, tenths }
 
 with test_tabs
 
@@ -121,7 +121,7 @@ test "outlines stand on the floor, and the race makes room for one that's taller
 
 test "an outline and its gap are those of the very step that's on show" {
   tab = open_tab("/")
-  tab.type(time_slider, each("20", "90", "150", "230"))
+  drag_to_tick(tab, each(20, 90, 150, 230))
   before = tenths(tab, ".score")
   tab.type("Whale size", "15")
   after = tenths(tab, ".score")

@@ -1,7 +1,10 @@
 // Plays long sessions at random, beside a plain model of a special's rules or a second browser.
 import random
 import test_tabs { BrowserTab, css, open_tab, wait }
-import ./helpers { choose, listed, on_show, outline, press_try, rig, text_of, time_slider }
+import ./helpers {
+  choose, drag_to, drag_to_tick, fifty_years, listed, on_show, outline, press_try, rig, text_of,
+  time_slider,
+}
 import ./highlights
 import ./meal { Meal }
 import ./pictures { expect_one_instant }
@@ -35,7 +38,7 @@ fn Model.run_to(edit self, tick: Int, is_playing: Bool) {
   (@tick, @is_playing) = (tick, is_playing)
   if not @history.has(@air) { @tries.push(@air) }
   @history.push(@air)
-  if tick == 368 { @finished.push(@air) }
+  if tick == fifty_years { @finished.push(@air) }
 }
 
 fn expect_to_match(tab: BrowserTab, model: Model) {
@@ -76,13 +79,13 @@ test "a round follows the model, and never shows the future of a sixth whale" {
           press_try(tab, place + 1)
         }
         4 => {
-          model.run_to(model.tick % 368, is_playing: not model.is_playing)
+          model.run_to(model.tick % fifty_years, is_playing: not model.is_playing)
           tab.click(css(".play"))
         }
         else => {
-          ticks = [0, 367, 368].filter(tick => tick != model.tick)
+          ticks = [0, fifty_years - 1, fifty_years].filter(tick => tick != model.tick)
           model.run_to(ticks[dice.below(2)], is_playing: false)
-          tab.type(time_slider, "{model.tick}")
+          drag_to_tick(tab, model.tick)
         }
       }
 
@@ -125,15 +128,13 @@ test "pressing a pennant leaves the game just as dragging to its step would" {
         for tab in tabs { tab.type("Oxygen in the water", "{oxygen}") }
       }
       1 => for tab in tabs { tab.click(css(".play")) }
-      2 => for tab in tabs { tab.type(time_slider, "368") }
+      2 => for tab in tabs { drag_to(tab, :year_50) }
       else => {
         if pressed.count(css(".pennant")) == 0 { continue }
         calls = highlights.find(Meal(on_show(dragged))).filter(told => told.event is :takes_lead(_))
         place = dice.below(calls.size)
         pressed.click(css(".pennant:nth-child({place + 1})"))
-        for tick in [calls[place].tick - 1, calls[place].tick] {
-          dragged.type(time_slider, "{tick}")
-        }
+        for tick in [calls[place].tick - 1, calls[place].tick] { drag_to_tick(dragged, tick) }
 
         presses += 1
       }

@@ -1,5 +1,8 @@
 import test_tabs { BrowserTab, css, open_tab, wait }
-import ./helpers { drag_through, drag_to, on_show, outline, position, thumb_x, time_slider }
+import ./helpers {
+  drag_through, drag_to, drag_to_tick, drag_with_finger, fifty_years, on_show, outline, position,
+  rail_middle, thumb_x, twenty_years,
+}
 import ./whale { Whale }
 
 test "pressing a ring takes its slider back to the previous attempt" with test_tabs {
@@ -58,7 +61,7 @@ test "key presses in a row are one drag, which ends when the slider is left" wit
 
 test "letting go at twenty years records nothing" with test_tabs {
   tab = open_tab("/")
-  tab.type(time_slider, "248")
+  drag_to_tick(tab, twenty_years)
   drag_through(tab, :oxygen, [15])
   tab.pointer_up()
   drag_through(tab, :oil, [70])
@@ -68,12 +71,12 @@ test "letting go at twenty years records nothing" with test_tabs {
 
 test "a whale that a drag is passing as the clock runs out is no attempt" with test_tabs {
   tab = open_tab("/")
-  tab.type(time_slider, "360")
+  drag_to_tick(tab, fifty_years - 8)
   tab.click("Play")
   drag_through(tab, :oxygen, [30])
   wait(3s)
   expect tab.is_visible("Replay")
-  tab.point_at(Slider.oxygen.label, thumb_x(tab, :oxygen, 15), 14.0)
+  tab.point_at(Slider.oxygen.label, thumb_x(tab, :oxygen, 15), rail_middle)
   tab.pointer_up()
   expect on_show(tab) == Whale { oxygen: 15 } and outline(tab) == Whale {}
   drag_through(tab, :oxygen, [50])
@@ -83,13 +86,10 @@ test "a whale that a drag is passing as the clock runs out is no attempt" with t
 test "with a finger on each of two sliders, the last to let go settles the whale" with test_tabs {
   tab = open_tab("/")
   drag_to(tab, :year_50)
-  for i, slider in [Slider.oxygen, :oil] {
-    tab.finger_down(slider.label, thumb_x(tab, slider, position(tab, slider)), 14.0, finger: i + 1)
-    tab.finger_move(slider.label, thumb_x(tab, slider, 20), 14.0, finger: i + 1)
-  }
-
+  drag_with_finger(tab, :oxygen, 20, finger: 1)
+  drag_with_finger(tab, :oil, 20, finger: 2)
   tab.finger_up(finger: 1)
-  tab.finger_move(Slider.oil.label, thumb_x(tab, :oil, 70), 14.0, finger: 2)
+  tab.finger_move(Slider.oil.label, thumb_x(tab, :oil, 70), rail_middle, finger: 2)
   tab.finger_up(finger: 2)
   settled = on_show(tab)
   expect settled == Whale { oiliness: 70, oxygen: 20 } and outline(tab) == Whale {}
@@ -121,18 +121,18 @@ fn perform(tab: BrowserTab, gesture: Gesture, slider: Slider) {
       tab.pointer_up()
     }
     :mouse_from_the_track => {
-      tab.point_at(slider.label, (from + to) / 2.0, 14.0)
+      tab.point_at(slider.label, (from + to) / 2.0, rail_middle)
       tab.pointer_down()
-      tab.point_at(slider.label, to, 14.0)
+      tab.point_at(slider.label, to, rail_middle)
       tab.pointer_up()
     }
     :finger_drag | :finger_interrupted => {
-      tab.finger_down(slider.label, from, 14.0)
-      tab.finger_move(slider.label, to, 30.0)
+      tab.finger_down(slider.label, from, rail_middle)
+      tab.finger_move(slider.label, to, rail_middle + 16.0)
       if gesture == :finger_drag { tab.finger_up() } else { tab.cancel_touch() }
     }
     :finger_tap => {
-      tab.finger_down(slider.label, to, 14.0)
+      tab.finger_down(slider.label, to, rail_middle)
       tab.finger_up()
     }
     :keys => for key in ["left", "left", "left", "right"] { tab.press_in(slider.label, key) }
@@ -165,7 +165,7 @@ test "no gesture records a whale a step short of fifty years" with test_tabs {
   tab = open_tab("/")
   tab.set_reduced_motion(true)
   tab.click("Stuck? Ask the coach")
-  tab.type(time_slider, "367")
+  drag_to_tick(tab, fifty_years - 1)
   for i, gesture in Gesture.all {
     perform(tab, gesture, Slider.all[i % 3])
     expect outline(tab) == Whale {}

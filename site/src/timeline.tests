@@ -1,5 +1,7 @@
 import test_tabs { css, open_tab, wait }
-import ./helpers { When, drag_to, tenths, text_of, time_slider }
+import ./helpers {
+  When, drag_to, drag_to_tick, fifty_years, ten_years, tenths, text_of, time_slider,
+}
 
 with test_tabs
 
@@ -31,7 +33,7 @@ test "the meal plays, pauses, stops at fifty years and replays" {
   tab.click("Pause")
   wait(5s)
   expect text_of(tab, ".clock") == "12 years, 6 months"
-  tab.type(time_slider, "360")
+  drag_to_tick(tab, fifty_years - 8)
   tab.click("Play")
   wait(5s)
   expect text_of(tab, ".clock") == "50 years"
@@ -63,7 +65,7 @@ test "the track stacks the four scores and what remains, under what has drifted"
   ]
   for (name, top) in tops {
     points = tab.attribute(css("polygon.{name}"), "points") else ""
-    expect points.contains(" 208,{top} ")
+    expect points.contains(" {ten_years},{top} ")
   }
 }
 
@@ -72,7 +74,7 @@ test "the track is shaded from the clock's time to its end" {
   for when in [When.touchdown, :year_1, :year_30] {
     drag_to(tab, when)
     (track, shade) = (tab.bounding_box(css(".bands")), tab.bounding_box(css(".future")))
-    expect (shade.x - track.x - track.width * F64(when.tick) / 368.0).abs() < 0.5
+    expect (shade.x - track.x - track.width * F64(when.tick) / F64(fifty_years)).abs() < 0.5
     expect (shade.x + shade.width - track.x - track.width).abs() < 0.5
   }
 }
@@ -80,7 +82,7 @@ test "the track is shaded from the clock's time to its end" {
 test "a long time on the clock doesn't push the track off a small phone" {
   tab = open_tab("/")
   tab.resize(320, 640)
-  tab.type(time_slider, "367")
+  drag_to_tick(tab, fifty_years - 1)
   track = tab.bounding_box(time_slider)
   expect track.x >= 0.0 and track.x + track.width <= 320.0
 }

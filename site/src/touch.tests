@@ -2,8 +2,8 @@
 import random
 import test_tabs { BrowserTab, css, wait }
 import ./helpers {
-  choose, drag_to, listed, on_show, outline, position, tenths, text_of, thumb_x, tick_on_show,
-  time_slider,
+  choose, drag_to, drag_with_finger, handle_x, listed, on_show, outline, position, rail_middle,
+  tenths, text_of, tick_on_show, time_slider, track_middle, twenty_years,
 }
 import ./screens {
   Screen, open_on, scroll_page, scroll_to, scrolled, sideways_phone, to_the_top, touch,
@@ -33,7 +33,8 @@ fn swipe_up_from_timeline(tab: BrowserTab, part: Str, along: F64) {
 
 fn swipe_down_from_oil(tab: BrowserTab) {
   scroll_to(tab, ".race")
-  swipe(tab, Slider.oil.label, 80.0 - tab.bounding_box(Slider.oil.label).x, 14.0, swipe_length)
+  x = 80.0 - tab.bounding_box(Slider.oil.label).x
+  swipe(tab, Slider.oil.label, x, rail_middle, swipe_length)
 }
 
 fn hold_breath(screen: Screen) -> BrowserTab {
@@ -67,14 +68,13 @@ test "a tap and a sideways drag still run the clock, and scrolling from a slider
   tab = hold_breath(upright_phone)
   scroll_page(tab, to_the_top)
   swipe_up_from_timeline(tab, ".track", 0.7)
-  width = tab.bounding_box(time_slider).width
-  twenty_years = 10.0 + (width - 20.0) * 248.0 / 368.0
-  tab.finger_down(time_slider, twenty_years, 12.0)
+  x = handle_x(tab, twenty_years)
+  tab.finger_down(time_slider, x, track_middle)
   tab.finger_up()
   expect text_of(tab, ".clock") == "20 years" and text_of(tab, ".bill").ends_with("Tries left 4")
 
-  tab.finger_down(time_slider, twenty_years, 12.0)
-  tab.finger_move(time_slider, width, 12.0)
+  tab.finger_down(time_slider, x, track_middle)
+  tab.finger_move(time_slider, tab.bounding_box(time_slider).width, track_middle)
   expect tenths(tab, ".score") == [194, 154, 48, 207]
   tab.finger_up()
   expect listed(tab) == ["60 t, 50%, 20% | 70 | +1.3 | Gold"]
@@ -86,9 +86,9 @@ test "a tap and a sideways drag still run the clock, and scrolling from a slider
 
 test "a finger that has gone 10 pixels sideways is still a tap, which counts as it lifts" {
   tab = hold_breath(upright_phone)
-  twenty_years = 10.0 + (tab.bounding_box(time_slider).width - 20.0) * 248.0 / 368.0
-  tab.finger_down(time_slider, twenty_years, 12.0)
-  tab.finger_move(time_slider, twenty_years + 10.0, 12.0)
+  x = handle_x(tab, twenty_years)
+  tab.finger_down(time_slider, x, track_middle)
+  tab.finger_move(time_slider, x + 10.0, track_middle)
   expect is_untried(tab)
   tab.finger_up()
   expect text_of(tab, ".clock") == "20 years" and text_of(tab, ".bill").ends_with("Tries left 4")
@@ -96,10 +96,10 @@ test "a finger that has gone 10 pixels sideways is still a tap, which counts as 
 
 test "a finger that has gone 20 pixels sideways is dragging, before it lifts" {
   tab = hold_breath(upright_phone)
-  twenty_years = 10.0 + (tab.bounding_box(time_slider).width - 20.0) * 248.0 / 368.0
-  tab.finger_down(time_slider, twenty_years, 12.0)
-  tab.finger_move(time_slider, twenty_years + 20.0, 12.0)
-  expect tick_on_show(tab) > 248
+  x = handle_x(tab, twenty_years)
+  tab.finger_down(time_slider, x, track_middle)
+  tab.finger_move(time_slider, x + 20.0, track_middle)
+  expect tick_on_show(tab) > twenty_years
   expect text_of(tab, ".bill").ends_with("Tries left 4")
 }
 
@@ -113,8 +113,7 @@ test "scrolling from a slider keeps the whale, and the attempt to beat" {
   expect text_of(tab, ".headline") == "Your bacterial mats win!"
   expect tab.texts(css(".change")) == ["−1.3", "−8.1", "−20.3", "+13.7"]
 
-  tab.finger_down(Slider.size.label, thumb_x(tab, :size, 60), 14.0)
-  tab.finger_move(Slider.size.label, thumb_x(tab, :size, 70), 14.0)
+  drag_with_finger(tab, :size, 70)
   tab.finger_up()
   expect on_show(tab) == Whale { tonnes: 70, oxygen: 15 } and outline(tab) == Whale { oxygen: 15 }
   expect tab.texts(css(".change")) == ["−0.7", "+0.2", "−0.2", "−0.2"]
@@ -208,8 +207,8 @@ test "a swipe at any slant, even one that turns, either scrolls or drags" {
     // The timeline is at the very foot of the window, so its swipes all go up.
     (across, up) =
       (angle.cos(), if slider == time_slider { angle.sin().abs() } else { angle.sin() })
-    tab.finger_down(slider, 200.0, 14.0)
-    tab.finger_move(slider, 200.0 + 80.0 * across, 14.0 - 80.0 * up)
+    tab.finger_down(slider, 200.0, rail_middle)
+    tab.finger_move(slider, 200.0 + 80.0 * across, rail_middle - 80.0 * up)
     if turns { tab.finger_move(slider, 330.0, -130.0) }
     tab.finger_up()
     is_drag = tab.value(slider) != "10"
@@ -226,7 +225,7 @@ test "a finger that lands on the timeline while another is scrolling spends no t
     () => {
       tab.finger_down(css(".carcass"), 100.0, 100.0)
       tab.finger_move(css(".carcass"), 100.0, 0.0)
-      tab.finger_down(time_slider, 200.0, 12.0, finger: 2)
+      tab.finger_down(time_slider, 200.0, track_middle, finger: 2)
       tab.finger_move(time_slider, 260.0, -40.0, finger: 2)
       for finger in [2, 1] { tab.finger_up(finger: finger) }
     },
@@ -242,7 +241,7 @@ test "two fingers that swipe up from the timeline together spend no try" {
     () => is_untried(tab),
     () => {
       for finger in [1, 2] {
-        tab.finger_down(time_slider, 100.0 * F64(finger), 12.0, finger: finger)
+        tab.finger_down(time_slider, 100.0 * F64(finger), track_middle, finger: finger)
       }
 
       for finger in [1, 2] {
@@ -265,9 +264,8 @@ test "a slider that was locked under a finger is safe to scroll from in the next
     tab.type("Oxygen in the water", "{oxygen}")
   }
 
-  tab.finger_down(Slider.oil.label, thumb_x(tab, :oil, 50), 14.0)
-  tab.finger_move(Slider.oil.label, thumb_x(tab, :oil, 70), 14.0)
-  tab.finger_down(time_slider, 200.0, 12.0, finger: 2)
+  drag_with_finger(tab, :oil, 70)
+  tab.finger_down(time_slider, 200.0, track_middle, finger: 2)
   tab.finger_up(finger: 2)
   expect tab.is_disabled(Slider.oil.label)
   tab.finger_up()

@@ -1,5 +1,5 @@
 import test_tabs { css, open_tab, wait }
-import ./helpers { drag_to, text_of, time_slider }
+import ./helpers { drag_to, drag_to_tick, fifty_years, text_of }
 
 test "the verdict waits for full time, and then follows the sliders" with test_tabs {
   tab = open_tab("/")
@@ -54,7 +54,7 @@ test "two tabs that play at the same time keep each other's trophies" with test_
   (first, second) = (open_tab("/"), open_tab("/"))
   first.click("Bone-boring worms")
   second.type("Oxygen in the water", "15")
-  for tab in [first, second] { tab.type(time_slider, "366") }
+  for tab in [first, second] { drag_to_tick(tab, fifty_years - 2) }
   for tab in [first, second] { tab.click("Play") }
   wait(1s)
   first.reload()
