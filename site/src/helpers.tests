@@ -68,6 +68,14 @@ pub fn play_out(tab: BrowserTab, whale: Whale) {
   drag_to(tab, :year_50)
 }
 
+// In All You Can Eat, these have the widest settings, bills and medals, and the last is a
+// new best.
+pub fn spend_five_tries(tab: BrowserTab) {
+  for (oiliness, oxygen) in [(10, 100), (80, 5), (10, 5), (25, 15), (34, 17)] {
+    play_out(tab, Whale { tonnes: 150, oiliness, oxygen })
+  }
+}
+
 // Each listed try, as in "60 t, 50%, 7% | 83 | +10.6 | Bronze".
 pub fn listed(tab: BrowserTab) -> List<Text> {
   List.filled_by(tab.count(css(".try")), place => {

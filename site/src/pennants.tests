@@ -1,8 +1,12 @@
 import test_tabs { css, open_tab, role, wait }
 import ./helpers {
-  borers_lead, bristles_lead, choose, drag_to, fifty_years, handle_x, listed, outline,
+  borers_lead, bristles_lead, choose, drag_to, drag_to_tick, fifty_years, handle_x, listed, outline,
   pennant_names, play_out, press_try, rig, survey, teams_with_trophies, tenths, text_of,
-  time_slider,
+  tick_on_show, time_slider, track_middle,
+}
+import ./screens {
+  all_screens, expect_in_sight, expect_to_hold, open_on, places_on_page, sideways_phone,
+  upright_phone,
 }
 import ./whale { Whale }
 
@@ -24,7 +28,7 @@ test "neither the first bite nor drawing level has a pennant" {
   expect names(Whale { tonnes: 15, oiliness: 60, oxygen: 70 }) == []
 }
 
-// layout.tests measures a pair that are 59 steps apart.
+// `closest_pennants`, below, are 59 steps apart.
 test "pennants are in order of time, and never closer than the pair that's measured" {
   for whale in survey() {
     flown = find(highlights.find(Meal(whale)))
@@ -150,4 +154,67 @@ test "a pennant that Tab reaches shows its name, and leaves the clock alone" wit
   }
 
   expect text_of(tab, ".clock") == "Touchdown"
+}
+
+// A search of every whale found none with more than two pennants, or with two closer than these.
+const closest_pennants = Whale { tonnes: 60, oiliness: 10, oxygen: 100 }
+const last_step_pennant = Whale { tonnes: 135, oiliness: 47, oxygen: 48 }
+
+const pennant_size = 24.0
+
+test "a pennant is big enough, covers nothing and moves nothing, on any screen" with test_tabs {
+  set_time_limit(2m)
+  tab = open_on(all_screens[each(0..all_screens.size)])
+  rig(tab, Whale { oxygen: 24 })
+  expect tab.count(css(".pennant")) == 0
+  (places, height) = (places_on_page(tab), tab.bounding_box(css(".timeline")).height)
+  for whale in [closest_pennants, last_step_pennant] {
+    rig(tab, whale)
+    boxes = tab.bounding_boxes(css(".pennant"))
+    expect boxes.map(box => min(box.width, box.height) >= pennant_size) == [true, true]
+    expect_to_hold(tab, ".timeline", ".pennant, .play, .clock, .sum, .future span, .marks span")
+    expect_to_hold(tab, ".timeline", ".pennant, input")
+    expect places_on_page(tab) == places and tab.bounding_box(css(".timeline")).height == height
+  }
+}
+
+test "the handle lines up with a pennant, and a finger can have either, on any screen"
+    with test_tabs {
+  set_time_limit(2m)
+  tab = open_on(all_screens[each(0..all_screens.size)])
+  rig(tab, closest_pennants)
+  for (team, tick) in [("bristles", 149), ("borers", 208)] {
+    pennant = css(".pennant.team-{team}")
+
+    // The handle is just past the pennant, as it is after a drag that missed.
+    for (x, y) in [(1.0, 1.0), (pennant_size - 1.0, pennant_size - 1.0)] {
+      drag_to_tick(tab, tick + 2)
+      tab.finger_down(pennant, x, y)
+      tab.finger_up()
+      expect tab.value(time_slider) == "{tick}"
+    }
+
+    middle = tab.bounding_box(pennant).x + pennant_size / 2.0
+    expect (tab.bounding_box(css(".future")).x - middle).abs() < 0.5
+    handle = middle - tab.bounding_box(time_slider).x
+    tab.finger_down(time_slider, handle, track_middle)
+    expect (tick_on_show(tab) - tick).abs() <= 1
+    tab.finger_move(time_slider, 0.0, track_middle)
+    tab.finger_up()
+    expect tab.value(time_slider) == "0"
+  }
+}
+
+test "on a phone, a tap on a pennant stops the clock there, and leaves all in sight"
+    with test_tabs {
+  phone = each(upright_phone, sideways_phone)
+  tab = open_on(phone)
+  tab.tap("Play")
+  wait(1s)
+  tab.tap(bristles_lead)
+  wait(2s)
+  expect text_of(tab, ".clock") == "5 years, 5 months" and text_of(tab, ".play") == "Play"
+  expect tenths(tab, ".score") == [199, 200, 50, 13]
+  expect_in_sight(tab, phone, ".panel", 5)
+  expect tab.count(role(:tooltip)) == 0
 }

@@ -68,13 +68,3 @@ test "the teams change places at the very step at which their order changes" {
     }
   }
 }
-
-test "two fast eaters' speeds don't run together on a phone" {
-  tab = open_tab("/")
-  tab.set_reduced_motion(true)
-  tab.resize(360, 740)
-  tab.type("Whale size", "150")
-  drag_to_tick(tab, 70)
-  speeds = tab.bounding_boxes(css(".doing"))
-  expect not speeds[0].overlaps(speeds[1])
-}

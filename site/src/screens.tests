@@ -1,5 +1,6 @@
 // Helpers for the tests that measure the page in Chromium.
 import test_tabs { BoundingBox, BrowserTab, css, open_blank_tab }
+import ./helpers { choose, spend_five_tries }
 
 // A touch screen gets larger type and taller controls.
 pub data Screen { width: Int, height: Int, has_touch: Bool }
@@ -28,6 +29,13 @@ pub fn open_on(screen: Screen, browser: Str = "tab") -> BrowserTab {
   tab.visit("/")
   tab.set_reduced_motion(true)
   tab.resize(screen.width, screen.height)
+  tab
+}
+
+pub fn open_after_five_tries(screen: Screen) -> BrowserTab {
+  tab = open_on(screen)
+  choose(tab, "All You Can Eat")
+  spend_five_tries(tab)
   tab
 }
 

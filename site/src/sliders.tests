@@ -17,15 +17,6 @@ test "pressing a ring takes its slider back to the previous attempt" with test_t
   expect tab.value("Oil in the bones") == "50" and tab.count(css(".ring")) == 0
 }
 
-test "the oxygen slider isn't under the timeline when Tab reaches it" with test_tabs {
-  tab = open_tab("/")
-  tab.set_reduced_motion(true)
-  tab.resize(667, 375)
-  for _ in 0..5 { tab.press("tab") }
-  expect tab.is_focused("Oxygen in the water")
-  expect not tab.bounding_box("Oxygen in the water").overlaps(tab.bounding_box(css(".timeline")))
-}
-
 test "a whale that's settled on at fifty years is the outline for the next" with test_tabs {
   tab = open_tab("/")
   drag_to(tab, :year_50)

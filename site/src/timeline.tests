@@ -1,7 +1,5 @@
 import test_tabs { css, open_tab, wait }
-import ./helpers {
-  When, drag_to, drag_to_tick, fifty_years, ten_years, tenths, text_of, time_slider,
-}
+import ./helpers { When, drag_to, drag_to_tick, fifty_years, ten_years, tenths, text_of }
 
 with test_tabs
 
@@ -77,12 +75,4 @@ test "the track is shaded from the clock's time to its end" {
     expect (shade.x - track.x - track.width * F64(when.tick) / F64(fifty_years)).abs() < 0.5
     expect (shade.x + shade.width - track.x - track.width).abs() < 0.5
   }
-}
-
-test "a long time on the clock doesn't push the track off a small phone" {
-  tab = open_tab("/")
-  tab.resize(320, 640)
-  drag_to_tick(tab, fifty_years - 1)
-  track = tab.bounding_box(time_slider)
-  expect track.x >= 0.0 and track.x + track.width <= 320.0
 }

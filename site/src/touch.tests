@@ -103,6 +103,15 @@ test "a finger that has gone 20 pixels sideways is dragging, before it lifts" {
   expect text_of(tab, ".bill").ends_with("Tries left 4")
 }
 
+test "a finger can drag a phone's thin track by the years below it" {
+  tab = open_on(each(upright_phone, sideways_phone))
+  below_the_track = 32.0
+  tab.finger_down(time_slider, handle_x(tab, 0), below_the_track)
+  tab.finger_move(time_slider, tab.bounding_box(time_slider).width, below_the_track)
+  tab.finger_up()
+  expect text_of(tab, ".clock") == "50 years"
+}
+
 test "scrolling from a slider keeps the whale, and the attempt to beat" {
   set_time_limit(2m)
   tab = open_on(upright_phone)
