@@ -1,53 +1,40 @@
 #!/usr/bin/env node
-// Measures the page with the browser's default font raised.
+// With a default font of 16 to 24 pixels, in a window at least 820 wide, no word overlaps another or
+// is cut off, every word grows with the font, and the clock moves no panel.
 import { check } from "./lib/browser.mjs"
+import { readEveryWord } from "./lib/words.mjs"
 
-async function measureQueue() {
-  const timeline = () => one(".timeline").offsetHeight
-  const atTouchdown = timeline()
-  await goTo(78)
-  const growth = timeline() - atTouchdown
-  await goTo(15)
-  const words = all(".queue :is(.name, .doing)").map(element => ({
-    text: element.textContent,
-    size: parseFloat(getComputedStyle(element).fontSize),
-    box: element.getBoundingClientRect().toJSON(),
-  }))
-  return { growth, words, frame: one(".queue").getBoundingClientRect().toJSON() }
-}
+// Most of these are just past a breakpoint for one of the fonts. slow/ tries many more.
+const windows = [
+  [820, 1100, "mouse"], [844, 390, "touch"], [901, 360, "mouse"], [901, 501, "mouse"], [1081, 700, "touch"],
+  [1201, 771, "mouse"], [1201, 700, "touch"], [1280, 720, "mouse"], [1326, 650, "mouse"], [1366, 650, "mouse"],
+  [1600, 900, "mouse"],
+]
+const fonts = [16, 20, 24]
 
-async function playShowsRace() {
-  await press(".play")
-  await new Promise(requestAnimationFrame)
-  const [race, timeline] = all(".race, .timeline").map(panel => panel.getBoundingClientRect())
-  return 0 <= race.top && race.bottom <= timeline.top && timeline.bottom <= innerHeight
+// The queue has the least room, so there even the boxes round the words have to stay apart.
+async function measureQueue(open, report) {
+  for (const [width, height] of [[1280, 720], [1366, 650], [820, 1100]]) {
+    for (const font of fonts) {
+      const page = await open({ width, height, font })
+      const [frame, ...words] = await page.run(async () => {
+        await goTo(15)
+        return all(".queue, .queue :is(.name, .doing)").map(it => ({ text: it.textContent, ...it.getBoundingClientRect().toJSON() }))
+      })
+      await page.close()
+
+      // Each team has a name and a speed, so a word's neighbor is two before it.
+      const fault = text => report(`${width} by ${height}, font ${font}: ${text}`)
+      if (words[1].text != "8,062 kg a year" || words[3].text != "765 kg a year") fault("the speeds are wrong")
+      for (const [i, { text, left, right, bottom }] of words.entries()) {
+        if (left < frame.left || right > frame.right || bottom > frame.bottom) fault(`"${text}" is cut off`)
+        if (i >= 2 && left <= words[i - 2].right) fault(`"${text}" runs into "${words[i - 2].text}"`)
+      }
+    }
+  }
 }
 
 await check(async (open, report) => {
-  for (const [width, height] of [[1280, 720], [1366, 650], [820, 1100]]) {
-    let usual
-    for (const font of [16, 20, 24]) {
-      const page = await open({ width, height, font })
-      const { growth, words, frame } = await page.run(measureQueue)
-      await page.close()
-      const fault = text => report(`${width} by ${height}, font ${font}: ${text}`)
-      if (growth != 0) fault(`the timeline grew by ${growth}`)
-      if (words[1].text != "8,062 kg a year" || words[3].text != "765 kg a year") fault("the speeds are wrong")
-      for (const [i, { text, size, box }] of words.entries()) {
-        if (usual && size <= usual[i].size) fault(`"${text}" hasn't grown`)
-        if (box.left < frame.left || box.right > frame.right || box.bottom > frame.bottom) fault(`"${text}" is cut off`)
-        if (i >= 2 && box.left <= words[i - 2].box.right) fault(`"${text}" runs into "${words[i - 2].text}"`)
-      }
-
-      usual ??= words
-    }
-  }
-
-  for (const [width, height] of [[390, 700], [640, 360], [844, 390], [932, 430]]) {
-    for (const font of [20, 24]) {
-      const page = await open({ width, height, font, touch: true })
-      if (!await page.run(playShowsRace)) report(`${width} by ${height}, font ${font}: Play hides the race`)
-      await page.close()
-    }
-  }
+  await readEveryWord(open, report, windows, fonts)
+  await measureQueue(open, report)
 })

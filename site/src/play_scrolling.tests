@@ -1,5 +1,5 @@
 // Play and Replay scroll the pictures into sight, and Pause doesn't. With a larger default font,
-// that's left to test/large-font.mjs.
+// that's left to test/play-with-large-font.mjs.
 import test_tabs { css, wait }
 import ./helpers { choose, drag_to }
 import ./screens {

@@ -82,8 +82,9 @@ async function tour() {
   await press("summary")
   read()
   await play([
-    [[60, 50, 90], 15, 78, 368], [[150, 10, 100], 0, 70, 367], [[150, 10, 7], 19], [[46, 57, 26], 328, 368],
-    [[14, 61, 26], 268], [[18, 37, 8], 268], [[60, 50, 24], 368], [[135, 47, 48], 368],
+    [[60, 50, 90], 15, 78, fiftyYears], [[150, 10, 100], 0, 70, fiftyYears - 1], [[150, 10, 7], 19],
+    [[46, 57, 26], 328, fiftyYears], [[14, 61, 26], 268], [[18, 37, 8], 268], [[60, 50, 24], fiftyYears],
+    [[135, 47, 48], fiftyYears],
   ])
   await press(".team-borers input")
   read()
@@ -92,7 +93,7 @@ async function tour() {
   await press(`.dish[aria-label="All You Can Eat"]`)
   await rig({ oil: 11 })
   read()
-  await play([[10, 100], [80, 5], [10, 5], [25, 15], [34, 17]].map(([oil, oxygen]) => [[150, oil, oxygen], 368]))
+  await play([[10, 100], [80, 5], [10, 5], [25, 15], [34, 17]].map(([oil, oxygen]) => [[150, oil, oxygen], fiftyYears]))
   await press(".sign")
   read(one(".board"))
   return { faults: [...faults], sizes }

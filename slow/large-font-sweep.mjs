@@ -1,8 +1,8 @@
 #!/usr/bin/env node
-// Does what test/every-word.mjs does, with every font from 16 to 24 pixels, just past each
+// Does what test/large-font.mjs does, with every font from 16 to 24 pixels, just past each
 // breakpoint that the font has. It takes about a quarter of an hour.
 //
-//     stet build && SITE=site/tmp/site slow/every-window.mjs
+//     stet build && SITE=site/tmp/site slow/large-font-sweep.mjs
 import { check } from "../test/lib/browser.mjs"
 import { readEveryWord } from "../test/lib/words.mjs"
 
