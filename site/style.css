@@ -1,4 +1,5 @@
 @import "stet/look";
+@import "./layouts.css";
 
 @palette { color: #2f8cf5 }
 
@@ -44,26 +45,25 @@ button.link { color: #1450b4; font-weight: 700; text-decoration: underline }
 .caption { position: relative; display: flex; justify-content: space-between; align-items: baseline; padding: 10px 14px 0 }
 .when { color: #d3e0f7; font-size: 0.8rem; font-variant-numeric: tabular-nums }
 
-@media (max-width: 720px), (max-width: 45em) {
+@variant one-column {
   .panel { border-radius: 0 }
 }
 
-/* A phone, upright or sideways. Each panel's style sheet has a compact form for these screens. */
-@media (max-width: 720px), (max-width: 1060px) and (max-height: 500px) {
+@variant phone {
   .caption { padding: 5px 12px 0; line-height: 1.25 }
   .when { font-size: 0.75rem }
 }
 
 /* The timeline covers the foot of the window, so a control that gets the focus has to clear it. */
-@media (max-width: 720px), (max-width: 45em), (max-width: 1060px) and (max-height: 500px) {
+@variant one-column, phone {
   .menu :is(input, summary, button) { scroll-margin-bottom: 10rem }
 }
 
 /* Here a try can make the page too long for the window, and a new scrollbar would move the pictures. */
-@media (min-width: 1061px) {
+@variant laptop {
   :root:has(.special) { scrollbar-gutter: stable; background: var(--abyss) }
 }
 
-@media (min-width: 1600px) and (min-height: 900px) {
+@variant desktop {
   :root { font-size: 120% }
 }

@@ -1,3 +1,4 @@
+/* The page's four layouts. layouts.css says which screen gets which. */
 main {
   display: grid;
   grid-template-columns: 20rem minmax(0, 1fr);
@@ -48,27 +49,23 @@ header p { grid-area: motto; line-height: 1.3 }
 }
 
 /* Where height is scarce, the commentary gives some of its room to the plates. */
-@media (max-width: 1060px), (max-height: 770px) {
+@variant short {
   .stage { grid-template-rows: minmax(18rem, 1fr) 10.25rem auto }
 }
 
 /* A special's card can be longer than the window, so it scrolls past a stage that stays put. */
-@media (min-width: 1061px) {
+@variant laptop {
   .special header p, .special :global(.slider small) { display: none }
   .special .menu { row-gap: clamp(8px, 6vh - 36px, 24px) }
   .special .menu section { gap: clamp(6px, 2vh - 10px, 12px) }
   .special .stage { align-self: start; min-height: 100dvh }
 }
 
-@media (min-width: 1061px) and (min-height: 38.75em) {
+@variant stage-fits {
   .special .stage { position: sticky; top: 0 }
 }
 
-/* On a tablet, the menu card lies across the top. So it does in any window that a larger default font
-   leaves as cramped, which is sooner where the type is larger: past 1200 pixels, and past 1600.
-   Type is only ever chosen by pixels, so that raising the font can't make a word smaller. */
-@media (max-width: 1060px), (max-width: 66.25em), (min-width: 1201px) and (max-width: 75em),
-    (min-width: 1600px) and (min-height: 900px) and (max-width: 90em) {
+@variant card-on-top {
   main { --timeline: 9.5rem; grid-template: auto 1fr / minmax(0, 1fr) }
   .menu { display: grid; grid-template-columns: 1fr 1fr; gap: 10px 28px; padding: 14px 16px 8px }
   .menu header, .disclaimer { grid-column: 1 / -1 }
@@ -87,7 +84,7 @@ header p { grid-area: motto; line-height: 1.3 }
 
   /* A special's tries go under its team, beside the sliders. Their list keeps room for every try,
      so that none moves a picture. */
-  @media (min-width: 721px) and (width > 45em) {
+  @variant two-columns {
     .special .menu { grid-template-rows: auto auto 1fr auto }
     .special .rig { grid-area: 2 / 2 / 4 }
     .tries :global(.pad) { min-height: calc(1rem + 5 * (var(--row) + 3px)) }
@@ -99,7 +96,7 @@ header p { grid-area: motto; line-height: 1.3 }
    carcass to the timeline fills a window 700 pixels high, and the carcass and race share any more.
    In a very short window, the race shrinks to fit over the timeline. A larger default font brings
    wider windows here too, and these first heights are for their full-size panels. */
-@media (max-width: 720px), (max-width: 45em) {
+@variant one-column {
   main {
     --queue: 10.25rem;
     --race: 18rem;
@@ -129,27 +126,27 @@ header p { grid-area: motto; line-height: 1.3 }
   .disclaimer { grid-area: disclaimer }
 }
 
-@media (max-width: 720px), (max-width: 1060px) and (max-height: 500px) {
+@variant phone {
   main { --queue: 7.75rem; --race: 12rem; --commentary: 5.75rem; --timeline: calc(3.5rem + 48px) }
 }
 
-@media (max-width: 720px) {
+@variant narrow {
   h1 { font-size: 2rem }
 }
 
 /* With a larger font, the sum can take another line on an upright phone. */
-@media (max-width: 500px) {
+@variant upright-phone {
   main { --timeline: 6.5rem }
 }
 
 /* On a narrow phone, a speed and a remark can each take another line. */
-@media (max-width: 374px) {
+@variant small-phone {
   main { --queue: 8.6rem; --commentary: 7rem }
 }
 
 /* A phone on its side has the menu card above a stage that fills the window. Where a scrollbar leaves
    too little width, the race gives it up, since the queue has none to spare. */
-@media (min-width: 721px) and (width > 45em) and (max-width: 1060px) and (max-height: 500px) {
+@variant sideways {
   main {
     --timeline: 4.75rem;
     grid-template:

@@ -65,13 +65,13 @@ svg { width: 100%; height: 100%; overflow: visible }
 @keyframes rise { from { translate: 0 25px; opacity: 0 } 50% { opacity: 0.6 } to { translate: 0 -25px; opacity: 0 } }
 @keyframes munch { from { rotate: -4deg } to { rotate: 4deg; scale: 1 0.93 } }
 
-@media (max-width: 720px), (max-width: 1060px) and (max-height: 500px) {
+@variant phone {
   .scene { bottom: 1.1rem }
   .larder { padding: 2px 0; font-size: 0.7rem }
 }
 
 /* Here the figures can take two lines, which mustn't cover the bristle worms. */
-@media (max-width: 359px) {
+@variant tiny-phone {
   .scene { bottom: 2.2rem }
 }
 

@@ -28,13 +28,13 @@ header p, .earlier { color: var(--mist); font-size: 0.8rem; line-height: 1.3 }
   border-bottom-color: var(--cream);
 }
 
-@media (max-width: 1060px), (max-height: 770px) {
+@variant short {
   .remark { font-size: 1.05rem }
   .earlier { display: none }
 }
 
 /* On a phone she sits beside her remark, under a heading of one line. */
-@media (max-width: 720px), (max-width: 1060px) and (max-height: 500px) {
+@variant phone {
   .commentary { gap: 2px; padding: 3px 8px 4px 12px; background: #1a2046 }
   header div { flex: 1; display: flex; justify-content: space-between; align-items: baseline; padding-right: 4px }
   header p { font-size: 0.7rem }

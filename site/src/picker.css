@@ -49,7 +49,7 @@ input::before, input::after { content: none }
 .padlock { left: -4px; background: var(--ink); color: var(--cream) }
 .locked input { cursor: not-allowed }
 
-@media (max-width: 720px) {
+@variant narrow {
   .picker { grid-template-columns: repeat(4, minmax(0, 1fr)); gap: 4px }
   .choice { padding-inline: 4px; font-size: 0.75rem }
   .portrait { width: 64px; height: 32px; padding: 4px 12px 0 }

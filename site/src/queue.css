@@ -42,18 +42,18 @@ text { fill: var(--cream); font: italic 700 18px var(--serif); text-anchor: midd
 @keyframes shove { from { translate: 2px; rotate: 2deg } to { translate: -4px -2px; rotate: -4deg } }
 @keyframes pant { to { scale: 1.05 0.88 } }
 
-@media (max-width: 1200px) {
+@variant small-type {
   .queue { --sidewalk: 3.3rem }
   .party { font-size: 0.75rem }
 }
 
 /* A larger default font can leave the full-size type too little room for a speed on one line. */
-@media (min-width: 1201px) and (max-width: 60em) {
+@variant cramped-queue {
   .queue { --sidewalk: 5.4em }
   .doing { max-width: 95%; white-space: normal }
 }
 
-@media (max-width: 720px), (max-width: 1060px) and (max-height: 500px) {
+@variant phone {
   .queue { --sidewalk: 2.9rem }
   .door { left: 1%; width: 13% }
   .line { inset: 0 0 0 14% }
@@ -66,7 +66,7 @@ text { fill: var(--cream); font: italic 700 18px var(--serif); text-anchor: midd
 }
 
 /* On a narrow phone, a gasping team's speed can need a third line. */
-@media (max-width: 374px) {
+@variant small-phone {
   .queue { --sidewalk: 3.75rem }
   .name { padding: 0 0.25em }
 }

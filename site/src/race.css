@@ -34,7 +34,7 @@
 .rung { stroke: rgb(169 189 224 / 0.14); vector-effect: non-scaling-stroke }
 
 /* On a phone, each change goes beside its team's name, which leaves the height for the plates. */
-@media (max-width: 720px), (max-width: 1060px) and (max-height: 500px) {
+@variant phone {
   .lanes { padding: 0 4px }
   .lane { display: grid; grid-template: 1fr auto / 1fr auto auto 1fr; align-items: baseline }
   .column { grid-column: 1 / -1; align-self: stretch; margin-top: 3.1rem }
@@ -47,7 +47,7 @@
   .key { padding: 2px 10px 3px; font-size: 0.7rem; line-height: 1.2; text-wrap: balance }
 }
 
-@media (max-width: 359px) {
+@variant tiny-phone {
   .lane { display: flex; align-items: center }
 }
 

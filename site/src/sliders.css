@@ -63,7 +63,7 @@ input::-moz-range-thumb {
   pointer-events: none;
 }
 
-@media (max-width: 720px), (max-height: 700px) {
+@variant very-short {
   small { display: none }
 }
 

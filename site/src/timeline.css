@@ -102,12 +102,12 @@ input::-moz-range-thumb {
 .marks span { position: absolute; translate: -50%; color: var(--mist); font-size: 0.75rem; white-space: nowrap }
 
 /* If the sum wrapped beside a long date, it would nudge the pictures. */
-@media (max-width: 1200px) {
+@variant small-type {
   .sum { font-size: 0.75rem }
 }
 
 /* A phone's track is thin, so a finger can also drag it by the slack below, where the years are. */
-@media (max-width: 720px), (max-width: 1060px) and (max-height: 500px) {
+@variant phone {
   .timeline { --track: 24px; --slack: 10px; padding: 0 14px; background: var(--abyss); box-shadow: none; line-height: 1 }
   .play { height: 1.875rem; min-height: 0 }
   .timeline .play:focus-visible { outline-color: var(--ink); outline-offset: -4px }
@@ -116,27 +116,27 @@ input::-moz-range-thumb {
   .future span { font-size: 0.9rem }
 }
 
-@media (max-width: 720px), (max-width: 45em) {
+@variant one-column {
   .timeline { grid-template-columns: auto minmax(0, 1fr); box-shadow: 0 -2px var(--abyss) }
   .sum { grid-area: 5 / 1 / auto / -1; margin: 0 -14px; line-height: 0.875rem; text-align: center }
 }
 
-@media (max-width: 720px) {
+@variant narrow {
   .clock { font-size: min(1.45rem, 5.5vw) }
 }
 
-@media (max-width: 359px) {
+@variant tiny-phone {
   .sum { font-size: 0.7rem }
 }
 
-@media (min-width: 721px) and (max-width: 1060px) and (max-height: 500px) {
+@variant wide-phone {
   .timeline { border-radius: 0 }
   .clock { padding-left: calc(var(--thumb) / 2); font-size: 1rem }
+}
 
-  @media (width > 45em) {
-    .play { grid-row: 1 / 5; height: 2.75rem }
-    .pennants, .track, .marks { grid-column: 2 / -1 }
-  }
+@variant sideways {
+  .play { grid-row: 1 / 5; height: 2.75rem }
+  .pennants, .track, .marks { grid-column: 2 / -1 }
 }
 
 /* Here a color is the meaning, so it stays, with an edge that shows on any background. */

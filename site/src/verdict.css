@@ -36,12 +36,12 @@
 
 @keyframes cheer { 40% { scale: 1.08; rotate: -2deg } }
 
-@media (max-width: 720px), (max-height: 700px) {
+@variant very-short {
   .verdict { padding-top: 2.1rem; font-size: 0.75rem }
   .banner { padding: 4px 12px 6px }
 }
 
-@media (max-width: 720px), (max-width: 1060px) and (max-height: 500px) {
+@variant phone {
   .verdict { padding-top: 1.5rem; font-size: 0.7rem }
   .headline { font-size: 1.2rem }
   .bunting { top: 1.9rem }
@@ -50,6 +50,6 @@
   .receipt { position: absolute; inset: auto 0 1.4rem }
 }
 
-@media (max-width: 359px) {
+@variant tiny-phone {
   .receipt { bottom: 2.4rem }
 }
