@@ -54,7 +54,8 @@ button.link { color: #1450b4; font-weight: 700; text-decoration: underline }
   .when { font-size: 0.75rem }
 }
 
-/* The timeline covers the foot of the window, so a control that gets the focus has to clear it. */
+/* The timeline covers the foot of the window, so a control that gets the focus has to clear it.
+   This is more than any --timeline in app.css that goes with these layouts. */
 @variant one-column, phone {
   .menu :is(input, summary, button) { scroll-margin-bottom: 10rem }
 }

@@ -66,7 +66,7 @@ header p { grid-area: motto; line-height: 1.3 }
 }
 
 @variant card-on-top {
-  main { --timeline: 9.5rem; grid-template: auto 1fr / minmax(0, 1fr) }
+  main { grid-template: auto 1fr / minmax(0, 1fr) }
   .menu { display: grid; grid-template-columns: 1fr 1fr; gap: 10px 28px; padding: 14px 16px 8px }
   .menu header, .disclaimer { grid-column: 1 / -1 }
   .menu::after {
@@ -91,17 +91,12 @@ header p { grid-area: motto; line-height: 1.3 }
   }
 }
 
-/* On a phone, the pictures go between the halves of the menu card, so that the whale is on the first
+/* Here the pictures go between the halves of the menu card, so that the whale is on the first
    screen and the sliders are next to the race. Everything scrolls under the timeline. From the
    carcass to the timeline fills a window 700 pixels high, and the carcass and race share any more.
-   In a very short window, the race shrinks to fit over the timeline. A larger default font brings
-   wider windows here too, and these first heights are for their full-size panels. */
+   In a very short window, the race shrinks to fit over the timeline. */
 @variant one-column {
   main {
-    --queue: 10.25rem;
-    --race: 18rem;
-    --commentary: 8.5rem;
-    --timeline: calc(4.75rem + 86px);
     --spare: calc(100svh - var(--queue) - var(--commentary) - var(--timeline) - 2px);
     grid-template:
       "title" auto
@@ -126,29 +121,16 @@ header p { grid-area: motto; line-height: 1.3 }
   .disclaimer { grid-area: disclaimer }
 }
 
-@variant phone {
-  main { --queue: 7.75rem; --race: 12rem; --commentary: 5.75rem; --timeline: calc(3.5rem + 48px) }
-}
-
 @variant narrow {
   h1 { font-size: 2rem }
 }
 
-/* With a larger font, the sum can take another line on an upright phone. */
-@variant upright-phone {
-  main { --timeline: 6.5rem }
-}
-
-/* On a narrow phone, a speed and a remark can each take another line. */
-@variant small-phone {
-  main { --queue: 8.6rem; --commentary: 7rem }
-}
-
 /* A phone on its side has the menu card above a stage that fills the window. Where a scrollbar leaves
-   too little width, the race gives it up, since the queue has none to spare. */
+   too little width, the race gives it up, since the queue has none to spare. The carcass's row gets
+   the window less 13.25rem, which is the three rows below it and their gaps. In a very short window it
+   makes room for just the race's foot and the timeline, which with their gaps are 7rem. */
 @variant sideways {
   main {
-    --timeline: 4.75rem;
     grid-template:
       "menu menu" auto
       "carcass race" clamp(8rem, 100svh - 7rem, max(10.5rem, 100svh - 13.25rem))
@@ -160,4 +142,45 @@ header p { grid-area: motto; line-height: 1.3 }
   }
   .menu { grid-area: menu; margin-bottom: 12px }
   .stage { display: contents }
+}
+
+/* The heights that those layouts allow for each panel. A later rule overrides an earlier one.
+
+   --timeline adds up the rows that timeline.css draws, so it has to change when they do. The rems
+   are the rows that grow with the font, and the pixels are those that don't. */
+
+/* The timeline sizes itself here, so this is only for scrolling clear of it. It's rounded up from
+   Play at its tallest (2.75rem), the years (1.1rem) and the same 86 pixels as below. */
+@variant card-on-top {
+  main { --timeline: 9.5rem }
+}
+
+/* These are for full-size panels, which only a larger default font brings into one column. The rems
+   are Play (2.75), the years (1.1) and the sum (0.875), rounded up. The pixels are the track (44),
+   the pennants (26) and the padding (16). */
+@variant one-column {
+  main { --queue: 10.25rem; --race: 18rem; --commentary: 8.5rem; --timeline: calc(4.75rem + 86px) }
+}
+
+/* The rems are Play (1.875), the years (0.75) and the sum (0.875). The pixels are the track and the
+   pennants, at 24 each. */
+@variant phone {
+  main { --queue: 7.75rem; --race: 12rem; --commentary: 5.75rem; --timeline: calc(3.5rem + 48px) }
+}
+
+/* The same, with the 48 pixels as 3rem. That leaves room to spare as the font grows, since the sum
+   can then take another line. */
+@variant upright-phone {
+  main { --timeline: 6.5rem }
+}
+
+/* A speed and a remark can each take another line. */
+@variant small-phone {
+  main { --queue: 8.6rem; --commentary: 7rem }
+}
+
+/* Play stands beside the rest, which leaves the clock (1rem), the years (0.75rem), and the track and
+   the pennants (3rem). */
+@variant sideways {
+  main { --timeline: 4.75rem }
 }

@@ -1,3 +1,4 @@
+/* app.css adds up the heights of these rows, as --timeline. */
 .timeline {
   grid-area: timeline;
   display: grid;
