@@ -8,18 +8,30 @@
   --font-size: 0.875rem;
   --serif: "Iowan Old Style", "Palatino Linotype", Palatino, "Times New Roman", serif;
 
+  /* The palette has every color that's used in more than one place. These are the sea's. */
   --abyss: #06112a;
   --deep: #0f2349;
+  --silt: #1a2046;
+  --drift: #56688c;
+  --mist: #a9bde0;
+  --foam: #d3e0f7;
+
+  /* The menu card's. */
+  --cream: #fdf3df;
+  --parchment: #f1e3c6;
   --ink: #0b1a3a;
   --faded-ink: #515a73;
-  --cream: #fdf3df;
-  --mist: #a9bde0;
+  --blue-ink: #1450b4;
+  --royal: #1a5fd0;
 
+  /* The whale's. */
+  --indigo: #3d5be0;
   --blue: #2f8cf5;
   --sky: #7fd8ff;
   --pink: #ff9ec4;
   --oil: #ff9d1f;
 
+  /* The teams'. */
   --hagfish: #c7a0ff;
   --bristles: #ffd541;
   --borers: #ff6b5e;
@@ -31,7 +43,7 @@ h1, h2, p, ol, ul { margin: 0; padding: 0 }
 ol, ul { list-style: none }
 h2 { font-size: 0.75rem; font-weight: 700; letter-spacing: 0.12em; text-transform: uppercase }
 :focus-visible:not([type="range"]) { outline: 2px solid var(--focus); outline-offset: 2px }
-button.link { color: #1450b4; font-weight: 700; text-decoration: underline }
+button.link { color: var(--blue-ink); font-weight: 700; text-decoration: underline }
 
 .panel { position: relative; overflow: hidden; border-radius: 14px; background: var(--deep) }
 
@@ -43,7 +55,7 @@ button.link { color: #1450b4; font-weight: 700; text-decoration: underline }
 
 /* Each of the three pictures is headed by its name and the time that it shows. */
 .caption { position: relative; display: flex; justify-content: space-between; align-items: baseline; padding: 10px 14px 0 }
-.when { color: #d3e0f7; font-size: 0.8rem; font-variant-numeric: tabular-nums }
+.when { color: var(--foam); font-size: 0.8rem; font-variant-numeric: tabular-nums }
 
 @variant one-column {
   .panel { border-radius: 0 }

@@ -28,7 +28,7 @@ main {
 
 header { display: grid; grid-template: "name sign" "motto motto" / 1fr auto; align-items: center; column-gap: 8px }
 h1 { grid-area: name; margin-bottom: 6px; font: 700 2.4rem/0.95 var(--serif); letter-spacing: -0.02em }
-h1 span { display: block; color: #1a5fd0; font-size: 0.8em; font-style: italic }
+h1 span { display: block; color: var(--royal); font-size: 0.8em; font-style: italic }
 header p { grid-area: motto; line-height: 1.3 }
 
 .heading { display: flex; justify-content: space-between; align-items: baseline }

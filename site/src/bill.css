@@ -5,7 +5,7 @@
   padding: 4px 12px 10px;
   background: conic-gradient(from 135deg at 50% calc(100% - 5px), transparent 90deg, var(--ink) 0) 0 0 / 10px 100% round;
   border-radius: 8px 8px 0 0;
-  color: #d3e0f7;
+  color: var(--foam);
   line-height: 1;
   white-space: nowrap;
 }
@@ -36,7 +36,7 @@
 
 .pad { --row: 1.5rem }
 li { margin: 3px 0 0 }
-.try { min-height: var(--row); border-radius: 8px; background: #f1e3c6; color: var(--ink) }
+.try { min-height: var(--row); border-radius: 8px; background: var(--parchment); color: var(--ink) }
 .try:hover { background: white }
 .try[aria-current="true"] { background: white; box-shadow: inset 0 0 0 1.5px var(--ink) }
 

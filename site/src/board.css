@@ -22,7 +22,7 @@
   font: italic 700 1.1rem/0.95 var(--serif);
   white-space: normal;
 }
-.sign:hover { background-color: #1a5fd0 }
+.sign:hover { background-color: var(--royal) }
 
 .board {
   --scallop: 14px;
@@ -36,13 +36,13 @@
   background-attachment: local;
   line-height: 1.3;
 }
-.board::backdrop { background: rgb(6 17 42 / 0.75) }
+.board::backdrop { background: color-mix(in srgb, var(--abyss) 75%, transparent) }
 
 .top, .order { display: flex; justify-content: space-between; align-items: baseline; gap: 8px }
 .top { align-items: center }
 h2 { font: italic 700 1.8rem/1.1 var(--serif); letter-spacing: 0; text-transform: none }
 .close { border: 0; border-radius: 50%; background: var(--abyss); color: var(--cream) }
-.rules { margin: 6px 0 12px; color: #d3e0f7 }
+.rules { margin: 6px 0 12px; color: var(--foam) }
 
 .dishes { display: grid; grid-template-columns: repeat(auto-fit, minmax(min(19rem, 100%), 1fr)); gap: 8px }
 .dishes li { display: grid; margin: 0 }

@@ -12,7 +12,7 @@
 .scene { position: absolute; inset: 0 0 1.8rem }
 svg { width: 100%; height: 100%; overflow: visible }
 
-.hills { fill: rgb(6 17 42 / 0.35) }
+.hills { fill: color-mix(in srgb, var(--abyss) 35%, transparent) }
 .mud { fill: #242b55 }
 .sold-out path { fill: var(--cream) }
 .sold-out text { fill: var(--ink); font: italic 700 26px var(--serif); text-anchor: middle }
@@ -29,7 +29,7 @@ svg { width: 100%; height: 100%; overflow: visible }
   justify-content: space-evenly;
   margin-top: auto;
   padding: 5px 0;
-  background: #1a2046;
+  background: var(--silt);
   color: var(--mist);
   font-size: 0.8rem;
   font-variant-numeric: tabular-nums;

@@ -17,7 +17,7 @@ header p, .earlier { color: var(--mist); font-size: 0.8rem; line-height: 1.3 }
   font: italic 700 clamp(1.05rem, 1.4vw + 1rem - 16px, 1.2rem)/1.15 var(--serif);
 }
 .remark b { color: var(--faded-ink); font: 600 0.75rem/1 var(--font-sans) }
-.remark small { display: block; margin-top: 2px; color: #1450b4; font: 600 0.75rem/1.2 var(--font-sans) }
+.remark small { display: block; margin-top: 2px; color: var(--blue-ink); font: 600 0.75rem/1.2 var(--font-sans) }
 .earlier small { color: inherit; font: inherit }
 .remark::before {
   content: "";
@@ -35,7 +35,7 @@ header p, .earlier { color: var(--mist); font-size: 0.8rem; line-height: 1.3 }
 
 /* On a phone she sits beside her remark, under a heading of one line. */
 @variant phone {
-  .commentary { gap: 2px; padding: 3px 8px 4px 12px; background: #1a2046 }
+  .commentary { gap: 2px; padding: 3px 8px 4px 12px; background: var(--silt) }
   header div { flex: 1; display: flex; justify-content: space-between; align-items: baseline; padding-right: 4px }
   header p { font-size: 0.7rem }
   header svg { position: absolute; top: calc(50% - 10px); left: 5px; width: 42px }

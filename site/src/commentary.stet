@@ -37,7 +37,7 @@ view Remark(told: Bulletin) {
 
 view Anglerfish() {
   <svg viewBox="-42 -38 84 64" aria-hidden="true">
-    <path d="M-16 0l-24-15v30Z M-16-12l-2-16 16 8Z" fill="#3d5be0"/>
+    <path d="M-16 0l-24-15v30Z M-16-12l-2-16 16 8Z" fill="var(--indigo)"/>
     <path d="M2-20a15 15 0 0 1 29-2" fill="none" stroke="var(--sky)" stroke-width="2"/>
     <circle cx="31" cy="-18" r="10" fill="var(--oil)" opacity="0.3"/>
     <circle cx="31" cy="-18" r="5" fill="var(--oil)"/>

@@ -16,7 +16,7 @@ const mosaic: List<Text> = [
 const square = 40
 
 table paint(letter: u8) -> Literal {
-  'i'  => "#3d5be0"
+  'i'  => "var(--indigo)"
   'b'  => "var(--blue)"
   's'  => "var(--sky)"
   'p'  => "var(--pink)"
@@ -71,7 +71,7 @@ pub view Flesh(share: F64, oiliness: F64) {
     <path d="M-34-1H12L26-9 16 4H-32Z" fill="var(--ink)"/>
   </Piece>
   <Piece x={180} y={128} left={piece_left(0.25, share)}>
-    <path d="M-30-26A40 40 0 0 0 40 14Z" fill="#3d5be0"/>
+    <path d="M-30-26A40 40 0 0 0 40 14Z" fill="var(--indigo)"/>
   </Piece>
   <Piece x={84} y={88} left={piece_left(0.3, share)}>
     <path d="M-17-6a17 17 0 0 0 34 0Z" fill="var(--ink)"/>
@@ -87,7 +87,7 @@ view Tail(share: F64, oiliness: F64) {
       <Piece x={452} y={46} left={piece_left(0.9, share)}>
         <path d="M4 0A36 36 0 0 0-52-46Z" fill="var(--pink)"/>
         <path d="M-4 0A36 36 0 0 1 52-46Z" fill="var(--sky)"/>
-        <path d="M-16-5L0-34 16-5Z" fill="#3d5be0"/>
+        <path d="M-16-5L0-34 16-5Z" fill="var(--indigo)"/>
       </Piece>
       <g clip-path="url(#silhouette)">
         for i, tile in tail_tiles key i {

@@ -9,7 +9,7 @@
   padding: 7px 0 5px;
   border: 2px solid transparent;
   border-radius: 12px;
-  background: #f1e3c6;
+  background: var(--parchment);
   color: var(--ink);
   font-size: 0.82rem;
   line-height: 1.2;

@@ -3,7 +3,7 @@
 .street {
   flex: 1;
   position: relative;
-  background: linear-gradient(to top, #1a2046 var(--sidewalk), transparent 0);
+  background: linear-gradient(to top, var(--silt) var(--sidewalk), transparent 0);
 }
 
 .door { position: absolute; bottom: var(--sidewalk); left: 2%; width: 15%; max-height: calc(98% - var(--sidewalk)) }

@@ -66,7 +66,7 @@ view Door(is_open: Bool) {
     role="img"
     aria-label={if is_open { "The diner is open" } else { "The diner is closed" }}
   >
-    <path d="M5 120V44a40 40 0 0 1 80 0v76Z" fill="#3d5be0"/>
+    <path d="M5 120V44a40 40 0 0 1 80 0v76Z" fill="var(--indigo)"/>
     <path
       d="M24 120V88a21 21 0 0 1 42 0v32Z"
       fill={if is_open { "var(--oil)" } else { "var(--ink)" }}

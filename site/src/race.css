@@ -31,7 +31,7 @@
 .outline { stroke: white; stroke-width: 1.5; stroke-dasharray: 5 4 }
 .target { stroke: var(--color); stroke-width: 1.5; opacity: 0.4 }
 .change { color: var(--mist); font-size: 0.8rem; line-height: 1.3; font-variant-numeric: tabular-nums }
-.rung { stroke: rgb(169 189 224 / 0.14); vector-effect: non-scaling-stroke }
+.rung { stroke: color-mix(in srgb, var(--mist) 14%, transparent); vector-effect: non-scaling-stroke }
 
 /* On a phone, each change goes beside its team's name, which leaves the height for the plates. */
 @variant phone {

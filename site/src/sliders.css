@@ -3,7 +3,7 @@
 .slider-oil { --from: #e9dfc9; --to: #ef8f00 }
 .slider-oxygen { --from: #4a2f63; --to: #35c9ee }
 
-.locked { --from: #d9d0bd; --to: #d9d0bd; --knob: #7d8294; color: var(--faded-ink) }
+.locked { --from: #d9d0bd; --to: var(--from); --knob: #7d8294; color: var(--faded-ink) }
 .locked input { opacity: 1; cursor: not-allowed }
 .lock { display: flex; align-items: center; gap: 3px; font-size: 0.75rem; font-weight: 400 }
 

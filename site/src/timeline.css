@@ -30,7 +30,7 @@
 .sum b { color: var(--cream) }
 .sum i { display: inline-block; width: 0.7em; height: 0.7em; margin: 0 0.3em 0 0.15em; background: var(--color) }
 
-.drifted { --color: #56688c }
+.drifted { --color: var(--drift) }
 .remains { --color: var(--blue) }
 .eaten { --color: conic-gradient(var(--hagfish) 25%, var(--bristles) 0 50%, var(--borers) 0 75%, var(--mats) 0) }
 polygon, rect { fill: var(--color) }
@@ -51,14 +51,14 @@ polygon, rect { fill: var(--color) }
 .track { grid-column: 1 / -1; position: relative; height: var(--track) }
 .bands { position: absolute; inset: 2px calc(var(--thumb) / 2); overflow: hidden; border-radius: 6px }
 .bands svg { display: block; width: 100%; height: 100% }
-.untried { background: #56688c }
+.untried { background: var(--drift) }
 
 .future {
   position: absolute;
   inset: 0;
   display: flex;
   align-items: center;
-  background: rgb(6 17 42 / 0.74);
+  background: color-mix(in srgb, var(--abyss) 74%, transparent);
 }
 .future span { padding-left: 24px; font-size: 1.05rem; font-weight: 700 }
 
