@@ -4,7 +4,7 @@
 .slider-oxygen { --from: #4a2f63; --to: #35c9ee }
 
 .locked { --from: #d9d0bd; --to: var(--from); --knob: #7d8294; color: var(--faded-ink) }
-.locked input { opacity: 1; cursor: not-allowed }
+.locked .rail { opacity: 1; cursor: not-allowed }
 .lock { display: flex; align-items: center; gap: 3px; font-size: 0.75rem; font-weight: 400 }
 
 .name { display: flex; gap: 8px; font-weight: 600 }
@@ -13,7 +13,8 @@ small { color: var(--faded-ink); font-size: 0.75rem }
 
 .track { grid-column: 1 / -1; position: relative; display: flex }
 
-input {
+/* This is Rail's input, which these rules only reach because it's given the class. */
+.rail {
   appearance: none;
   width: 100%;
   height: 28px;
@@ -23,14 +24,14 @@ input {
   overflow: visible;
   outline: none;
   cursor: pointer;
-  --rail: linear-gradient(90deg, var(--from), var(--to));
+  --groove: linear-gradient(90deg, var(--from), var(--to));
 }
 
 /* A browser drops a whole rule that names another browser's part, so these can't be joined. */
-input::-webkit-slider-runnable-track { height: 10px; border-radius: 5px; background: var(--rail) }
-input::-moz-range-track { height: 10px; border-radius: 5px; background: var(--rail) }
+.rail::-webkit-slider-runnable-track { height: 10px; border-radius: 5px; background: var(--groove) }
+.rail::-moz-range-track { height: 10px; border-radius: 5px; background: var(--groove) }
 
-input::-webkit-slider-thumb {
+.rail::-webkit-slider-thumb {
   appearance: none;
   width: var(--thumb);
   height: var(--thumb);
@@ -41,7 +42,7 @@ input::-webkit-slider-thumb {
   background: var(--knob);
 }
 
-input::-moz-range-thumb {
+.rail::-moz-range-thumb {
   box-sizing: border-box;
   box-shadow: none;
   width: var(--thumb);
@@ -68,6 +69,6 @@ input::-moz-range-thumb {
 }
 
 @media (forced-colors: active) {
-  input { --rail: CanvasText }
-  .locked input { --rail: GrayText }
+  .rail { --groove: CanvasText }
+  .locked .rail { --groove: GrayText }
 }

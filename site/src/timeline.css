@@ -62,7 +62,8 @@ polygon, rect { fill: var(--color) }
 }
 .future span { padding-left: 24px; font-size: 1.05rem; font-weight: 700 }
 
-input {
+/* This is Rail's input, which these rules only reach because it's given the class. */
+.rail {
   appearance: none;
   position: absolute;
   inset: 0;
@@ -76,9 +77,9 @@ input {
   touch-action: pan-y;
   --grip: repeating-linear-gradient(90deg, var(--ink) 0 2px, transparent 0 5px) center / 7px 35% no-repeat var(--cream);
 }
-input::-webkit-slider-container { height: 100% }
-input::-webkit-slider-runnable-track { height: 100%; background: none }
-input::-webkit-slider-thumb {
+.rail::-webkit-slider-container { height: 100% }
+.rail::-webkit-slider-runnable-track { height: 100%; background: none }
+.rail::-webkit-slider-thumb {
   appearance: none;
   width: var(--thumb);
   height: var(--track);
@@ -88,7 +89,7 @@ input::-webkit-slider-thumb {
   background: var(--grip);
   box-shadow: none;
 }
-input::-moz-range-thumb {
+.rail::-moz-range-thumb {
   box-sizing: border-box;
   width: var(--thumb);
   height: var(--track);
