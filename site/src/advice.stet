@@ -12,7 +12,7 @@ pub view Advice(team: Team, special: Special?) {
         "“{coach.special_hint(chosen)}”"
       } else {
         "“{coach.hint(team)}” "
-        <button class="link" on.click={game.serve(coach.winning_whale(team))}>
+        <button class="link" on.click={game.apply(:rig(coach.winning_whale(team)))}>
           "Rig it for me"
         </button>
       }

@@ -15,7 +15,7 @@ pub view Picker(is_locked: Bool) {
           aria-label={team.label}
           checked={team == game.backed}
           disabled={is_locked}
-          on.change={game.back(team)}
+          on.change={game.apply(:back(team))}
         />
         <span class="portrait"><Mascot team={team}/></span>
         if is_locked {

@@ -1,6 +1,6 @@
 // The input under the three sliders and the timeline. A browser moves the thumb to a finger as it
-// lands, even one that's about to scroll. So this turns that move down, and makes it once the finger
-// has proved to be tapping or dragging.
+// lands, even one that's about to scroll. So this turns that move down, and makes it once the
+// finger has proved to be tapping or dragging.
 //
 // This file alone decides when a slider is let go:
 // - A mouse or a finger lets go as it lifts or is canceled, unless the finger was scrolling.

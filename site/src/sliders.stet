@@ -30,8 +30,8 @@ view Control(slider: Slider) {
         slider={slider}
         setting={@setting}
         disabled={@is_locked}
-        on.slide={game.adjust(slider, value)}
-        on.let_go={game.let_go(value)}
+        on.slide={game.apply(:adjust(slider, value))}
+        on.let_go={game.apply(:let_go(value))}
       />
       if game.previous_whale is some(previous) and previous.setting(slider) != @setting {
         <Ring slider={slider} setting={previous.setting(slider)}/>
