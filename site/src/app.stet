@@ -6,6 +6,7 @@ import ./carcass { Carcass }
 import ./commentary { Commentary }
 import ./game
 import ./picker { Picker }
+import ./playback  // Nothing calls it, but its task has to start with the page.
 import ./queue { Queue }
 import ./race { Race }
 import ./sliders { Sliders }

@@ -5,7 +5,6 @@ import ./commands { Command }
 import ./free_play { FreePlay }
 import ./highlights
 import ./meal { Meal }
-import ./pace
 import ./rounds { Round }
 import ./specials { Special }
 import ./whale { Slider }
@@ -114,21 +113,8 @@ pub fn play_or_pause() {
   @is_playing = not @is_playing
 }
 
-task run_clock {
-  run while @is_playing
-
-  var overdue = 0s
-  while @tick < full_time {
-    length = pace.step_length(@script, @now) - overdue
-    due = Clock.monotonic() + length
-    await sleep(max(0s, length))
-    apply(:step_to(@tick + 1))
-
-    // Timers run late. That's only made up on an empty seabed, and never out of a new remark's
-    // time.
-    is_hurrying = @now.ledger.remaining() == 0 and @script.all(told => told.tick != @tick)
-    overdue = if is_hurrying { Clock.monotonic() - due } else { 0s }
-  }
-
-  @is_playing = false
+// One step of play, which stops at fifty years. playback.stet says when to take it.
+pub fn step() {
+  apply(:step_to(@tick + 1))
+  if @tick == full_time { @is_playing = false }
 }
