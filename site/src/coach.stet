@@ -12,7 +12,9 @@ pub table winning_whale(team: Team) -> Whale {
 }
 
 // Every team can win alone somewhere on the sliders. The compiler plays these four meals itself.
-const every_team_can_win = Team.all.all(team => Meal(winning_whale(team)).winners() == [team])
+const every_team_can_win =
+  Team.all.all(team => Meal(winning_whale(team)).final_ledger().leaders() == [team])
+
 claim every_team_can_win
 
 pub table hint(team: Team) -> Str {

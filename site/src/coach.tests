@@ -1,4 +1,3 @@
-import ./clock { full_time }
 import ./specials { winning_whales }
 import ./whale { Slider }
 
@@ -26,7 +25,7 @@ test "every whale that wins a special has moved the sliders as its hint says" {
 
 // A team's final score, with one of the house whale's settings changed.
 fn score(team: Team, special: Special, slider: Slider, setting: Int) -> Int {
-  Meal(special.house.adjusted(slider, setting)).at(full_time).ledger.score(team)
+  Meal(special.house.adjusted(slider, setting)).final_ledger().score(team)
 }
 
 fn gain(team: Team, special: Special, slider: Slider, setting: Int) -> Int {

@@ -161,7 +161,7 @@ fn milestone(now: Instant) -> Event? {
   match weeks / clock.weeks_in_a_year {
     25 => :half_time(skeleton(now))
     40 => :last_decade(now.ledger.remaining() == 0)
-    50 => if now.ledger.leaders() is [winner] { :wins(winner) } else { :dead_heat }
+    50 => if now.ledger.winner() is some(winner) { :wins(winner) } else { :dead_heat }
     else => none
   }
 }

@@ -37,7 +37,7 @@ test "only a change of lead can be told twice, and the last word is the result" 
     expect event is :takes_lead(_) or told.count(other => other == event) == 1
   }
 
-  winners = Meal(whale).winners()
+  winners = Meal(whale).final_ledger().leaders()
   expect told.last() == (if winners.size == 1 { Event.wins(winners[0]) } else { Event.dead_heat })
 }
 

@@ -94,6 +94,15 @@ pub fn Ledger.leaders(self) -> List<Team> {
   Team.all.filter(team => @score(team) > 0 and Team.all.all(rival => @score(rival) <= @score(team)))
 }
 
+// The team that has won, if this is how the meal ends. A dead heat has no winner.
+pub fn Ledger.winner(self) -> Team? {
+  claim every team: Team {
+    (result == team) == (every rival: Team { rival == team or @score(team) > @score(rival) })
+  }
+
+  if @leaders() is [alone] { alone } else { none }
+}
+
 // The score that a team has to beat.
 pub fn Ledger.best_rival(self, team: Team) -> Bites {
   claim every rival: Team { rival == team or @score(rival) <= result }

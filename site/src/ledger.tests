@@ -16,11 +16,11 @@ test "nobody is served more than is left" {
   expect ledger.score(:mats) == 100 and ledger.left(:oil) == 0
 }
 
-test "nobody leads at first, and a tie has two leaders" {
+test "nobody leads at first, and a tie has two leaders and no winner" {
   var ledger = Ledger(300, 100)
-  expect ledger.leaders().is_empty()
+  expect ledger.leaders().is_empty() and ledger.winner() is none
   ledger.move(:oil, :eaten(:mats), 10)
-  expect ledger.leaders() == [:mats]
+  expect ledger.leaders() == [:mats] and ledger.winner() == :mats
   ledger.move(:flesh, :eaten(:hagfish), 10)
-  expect ledger.leaders() == [:hagfish, :mats]
+  expect ledger.leaders() == [:hagfish, :mats] and ledger.winner() is none
 }

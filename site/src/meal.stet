@@ -71,6 +71,12 @@ pub fn Meal.at(self, tick: Tick) -> Instant {
   @instants[tick]
 }
 
+pub fn Meal.final_ledger(self) -> Ledger {
+  claim result == @instants[@instants.size - 1].ledger
+
+  @at(full_time).ledger
+}
+
 // Between any two instants of a meal, the carcass only dwindles. Scraps alone can pile up.
 pub proof fn only_dwindles(dinner: Meal, earlier: Tick, later: Tick) {
   require earlier <= later
@@ -83,5 +89,3 @@ pub proof fn only_dwindles(dinner: Meal, earlier: Tick, later: Tick) {
 
   if earlier < later { only_dwindles(dinner, earlier, later - 1) }
 }
-
-pub fn Meal.winners(self) -> List<Team> { @at(full_time).ledger.leaders() }

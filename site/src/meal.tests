@@ -3,14 +3,14 @@ import ./helpers { survey }
 const thirty_years = 288
 
 test "every team wins alone, at most one slider away from the first whale" {
-  expect Meal(Whale {}).winners() == [:borers]
-  expect Meal(Whale { tonnes: 15 }).winners() == [:hagfish]
-  expect Meal(Whale { oiliness: 70 }).winners() == [:bristles]
-  expect Meal(Whale { oxygen: 15 }).winners() == [:mats]
+  expect Meal(Whale {}).final_ledger().leaders() == [:borers]
+  expect Meal(Whale { tonnes: 15 }).final_ledger().leaders() == [:hagfish]
+  expect Meal(Whale { oiliness: 70 }).final_ledger().leaders() == [:bristles]
+  expect Meal(Whale { oxygen: 15 }).final_ledger().leaders() == [:mats]
 }
 
 test "every team wins at least a tenth of the survey, so no win is a needle in a haystack" {
-  results = survey().map(whale => Meal(whale).winners())
+  results = survey().map(whale => Meal(whale).final_ledger().leaders())
   for team in Team.all {
     expect results.count(winners => winners == [team]) * 10 >= results.size
   }
@@ -26,8 +26,8 @@ test "in thin oxygen the borers falter, and the mats enjoy the skeleton for deca
 }
 
 test "a bigger whale is too much for the hagfish, which leaves more for the bristle worms" {
-  small = Meal(Whale { tonnes: 15 }).at(full_time).ledger
-  big = Meal(Whale { tonnes: 140 }).at(full_time).ledger
+  small = Meal(Whale { tonnes: 15 }).final_ledger()
+  big = Meal(Whale { tonnes: 140 }).final_ledger()
   expect big.score(:hagfish) < small.score(:hagfish)
   expect big.score(:bristles) > small.score(:bristles)
 }

@@ -23,7 +23,7 @@ test "each change of lead has a pennant, named for its team and time" {
 }
 
 test "neither the first bite nor drawing level has a pennant" {
-  expect Meal(Whale { oxygen: 24 }).winners() == [:hagfish, :mats]
+  expect Meal(Whale { oxygen: 24 }).final_ledger().leaders() == [:hagfish, :mats]
   expect names(Whale { oxygen: 24 }) == []
   expect names(Whale { tonnes: 15, oiliness: 60, oxygen: 70 }) == []
 }

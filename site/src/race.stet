@@ -1,10 +1,10 @@
 // The race: a stack of dinner plates for each team, with its mascot riding on top.
+import ./clock { Tick }
 import ./creatures { Mascot }
 import ./ledger { Bites, change, percent }
 import ./meal { Instant, Meal }
 import ./stacks
 import ./teams { Team }
-import ./clock { Tick, full_time }
 
 const bites_on_a_plate = 10
 
@@ -57,7 +57,7 @@ view Lane(team: Team, now: Instant, previous: Meal?, room: Int, is_backed: Bool)
 }
 
 view Outline(team: Team, attempt: Meal, tick: Tick) {
-  final_score = attempt.at(full_time).ledger.score(team)
+  final_score = attempt.final_ledger().score(team)
   score = attempt.at(tick).ledger.score(team)
 
   <rect class="target" x="-31" y={-final_score} width="62" height={final_score} rx="3"/>

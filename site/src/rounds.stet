@@ -20,7 +20,7 @@ pub fn Try.medal(self, special: Special) -> Medal? {
 
   claim if has_won { result == special.medal(special.bill(@whale)) } else { result is none }
 
-  if (try @final).leaders() != [special.team] { return none }
+  if (try @final).winner() != special.team { return none }
   special.medal(special.bill(@whale))
 }
 
@@ -47,7 +47,7 @@ pub type Round {
   // The locked slider never moves, and a try's result is its own whale's.
   claim @special.allows(@whale) and every spent in @tries { @special.allows(spent.whale) }
   claim every spent in @tries {
-    spent.final is none or spent.final == final_ledger(spent.whale)
+    spent.final is none or spent.final == Meal(spent.whale).at(full_time).ledger
   }
   claim every spent in @tries {
     if @tick == full_time and spent.whale == @whale { spent.final is not none }
@@ -56,8 +56,6 @@ pub type Round {
 fn is_tried(special: Special, tries: [Try], whale: Whale) -> Bool {
   whale == special.house or tries.any(spent => spent.whale == whale)
 }
-
-fn final_ledger(whale: Whale) -> Ledger { Meal(whale).at(full_time).ledger }
 
 pub fn Round.new(special: Special) -> Round {
   claim result.special == special and result.whale == special.house and result.tick == 0
@@ -136,6 +134,6 @@ pub fn Round.run_to(edit self, tick: Tick) {
   @tick = tick
   @played.record(whale)
   if tick == full_time and @tries.find_where(spent => spent.whale == whale) is some(place) {
-    @tries[place].final = final_ledger(whale)
+    @tries[place].final = Meal(whale).final_ledger()
   }
 }

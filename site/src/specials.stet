@@ -41,7 +41,9 @@ pub fn Special.medal(self, bill: Int) -> Medal {
   if bill <= @par + 3 { :gold } else if bill <= @par + 15 { :silver } else { :bronze }
 }
 
-pub fn Special.is_won_by(self, whale: Whale) -> Bool { Meal(whale).winners() == [@team] }
+pub fn Special.is_won_by(self, whale: Whale) -> Bool {
+  Meal(whale).final_ledger().winner() == @team
+}
 
 table par_whale(special: Special) -> Whale {
   :hold_your_breath => Whale { tonnes: 60, oiliness: 50, oxygen: 23 }

@@ -1,5 +1,6 @@
 // The scale of the race.
 import ./clock { Tick, full_time }
+import ./ledger { Ledger }
 import ./meal { Instant, Meal }
 import ./teams { Team }
 
@@ -22,7 +23,7 @@ pub fn room(now: Instant, previous: Meal?) -> Int {
       or (previous is some(attempt) and attempt.at(full_time).ledger.score(team) == result)
   }
 
-  today = max(least_room, tallest(now))
+  today = max(least_room, tallest(now.ledger))
   attempt = previous else return today
   prove every tick: Tick {
     attempt.at(full_time).ledger.follows(attempt.at(tick).ledger)
@@ -30,9 +31,7 @@ pub fn room(now: Instant, previous: Meal?) -> Int {
     meal.only_dwindles(attempt, tick, full_time)
   }
 
-  max(today, tallest(attempt.at(full_time)))
+  max(today, tallest(attempt.final_ledger()))
 }
 
-fn tallest(now: Instant) -> Int {
-  Team.all.map(team => Int(now.ledger.score(team))).max() else 0
-}
+fn tallest(whole: Ledger) -> Int { Team.all.map(team => Int(whole.score(team))).max() else 0 }

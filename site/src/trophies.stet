@@ -11,7 +11,7 @@ Cabinet is Json
 live cabinet = storage.slot("trophies", Cabinet {})
 pub live won = Team.all.filter(team => @cabinet.value.winners.has(team.name))
 
-live is_winning = game.now.is_full_time() and game.now.ledger.leaders() == [game.backed]
+live is_winning = game.now.is_full_time() and game.now.ledger.winner() == game.backed
 
 task award {
   run while @is_winning

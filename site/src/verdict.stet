@@ -9,10 +9,10 @@ pub view Verdict(now: Instant, backed: Team, round: Round?, is_new_best: Bool) {
   // The status is always there, so that a screen reader announces it when it's filled.
   <div class="verdict" role="status">
     if now.is_full_time() {
-      has_won = now.ledger.leaders() == [backed]
+      has_won = now.ledger.winner() == backed
       if has_won { <Bunting/> }
       <div class="banner team-{backed.name}" class.won={has_won}>
-        <p class="headline">{headline(now.ledger.leaders(), backed)}</p>
+        <p class="headline">{headline(now.ledger, backed)}</p>
         <p class="detail">{detail(now.ledger, backed, can_rig: round?.tries_left() != 0)}</p>
       </div>
       if round is some(played) { <Receipt round={played} is_new_best={is_new_best}/> }
@@ -20,11 +20,11 @@ pub view Verdict(now: Instant, backed: Team, round: Round?, is_new_best: Bool) {
   </div>
 }
 
-fn headline(winners: [Team], backed: Team) -> Text {
-  match winners {
-    [winner] if winner == backed => "Your {winner.label.lower_ascii()} win!"
-    [winner] => "{winner.label} win"
-    else => "Dead heat: {winners.map(team => team.nickname.lower_ascii()).join(" and ")}"
+fn headline(final: Ledger, backed: Team) -> Text {
+  match final.winner() {
+    some(winner) if winner == backed => "Your {winner.label.lower_ascii()} win!"
+    some(winner) => "{winner.label} win"
+    none => "Dead heat: {final.leaders().map(team => team.nickname.lower_ascii()).join(" and ")}"
   }
 }
 
@@ -32,7 +32,7 @@ fn detail(final: Ledger, backed: Team, can_rig: Bool) -> Text {
   score = final.score(backed)
   best_rival = final.best_rival(backed)
   ate = "Your {backed.nickname.lower_ascii()} ate {percent(score)}"
-  if score > best_rival { return "{ate}, and no rival got past {percent(best_rival)}." }
+  if final.winner() == backed { return "{ate}, and no rival got past {percent(best_rival)}." }
   if not can_rig {
     return "{ate}, with {percent(best_rival)} to beat. No tries are left."
   }
