@@ -50,7 +50,7 @@ view Page() {
       <Carcass now={game.now}/>
       <Verdict now={game.now} backed={game.backed} round={game.round} is_new_best={bests.is_new}/>
       <Queue now={game.now} backed={game.backed}/>
-      <Race now={game.now} previous={game.previous_dinner} backed={game.backed}/>
+      <Race now={game.now} outline={game.outline_dinner} backed={game.backed}/>
       <Commentary script={game.script} now={game.now}/>
       <Timeline
         dinner={game.dinner}

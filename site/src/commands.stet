@@ -1,5 +1,4 @@
-// What a control or the clock can ask of the game. Free play and a round each answer in their own
-// way.
+// What a control or the clock can ask of free play or a round.
 import ./clock { Tick }
 import ./teams { Team }
 import ./whale { Slider, Whale }

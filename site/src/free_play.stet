@@ -19,7 +19,7 @@ pub fn FreePlay.new() -> FreePlay {
   FreePlay { backed: :mats, whale: Whale {}, tick: 0, played: Attempts(), dragged: Set() }
 }
 
-pub fn FreePlay.outline(self) -> Whale? { @played.previous(@whale) }
+pub fn FreePlay.outline(self) -> Whale? { @played.outline_for(@whale) }
 
 pub fn FreePlay.after(self, command: Command) -> FreePlay {
   require if command is :adjust(slider, setting) { slider.low <= setting <= slider.high }
@@ -51,7 +51,7 @@ pub fn FreePlay.after(self, command: Command) -> FreePlay {
   }
 
   // Making an attempt of a whale keeps its outline.
-  claim result.outline() == @played.previous(result.whale)
+  claim result.outline() == @played.outline_for(result.whale)
 
   var next = self
   match command {

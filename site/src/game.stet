@@ -19,11 +19,11 @@ pub live whale = @round?.whale else @free.whale
 live tick: Tick = @round?.tick else @free.tick
 pub live shows_future = @round?.shows_future() else true
 
-pub live previous_whale = if @round is some(round) { round.outline() } else { @free.outline() }
+pub live outline = if @round is some(round) { round.outline() } else { @free.outline() }
 
 pub live dinner = Meal(@whale)
 pub live script = highlights.find(@dinner)
-pub live previous_dinner = @previous_whale.map(previous => Meal(previous))
+pub live outline_dinner = @outline.map(it => Meal(it))
 
 // The one instant that's on show, which the page hands to every picture.
 pub live now = @dinner.at(@tick)

@@ -40,7 +40,7 @@ table Catch | tonnes: Int {
 type Step = resize(Catch) | press_button | drag(When)
 type Steps = List<Step> where it.size <= 10
 
-test "the previous attempt is the last other whale that was played or settled on" (steps: Steps) {
+test "the outline is the last other whale that was played or settled on" (steps: Steps) {
   tab = open_tab("/")
   var tonnes = 60, is_over = false, history = List<Int>()
   for step in steps {
@@ -59,7 +59,7 @@ test "the previous attempt is the last other whale that was played or settled on
 
     if step is not :resize(_) { is_over = step == :drag(:year_50) }
     if step is not :resize(_) or is_over { history.push(tonnes) }
-    to_beat = history.last_where(other => other != tonnes)
-    expect outline(tab) == to_beat.map(other => Whale { tonnes: other })
+    outline_tonnes = history.last_where(other => other != tonnes)
+    expect outline(tab) == outline_tonnes.map(other => Whale { tonnes: other })
   }
 }

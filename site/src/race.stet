@@ -8,8 +8,8 @@ import ./teams { Team }
 
 const bites_on_a_plate = 10
 
-pub view Race(now: Instant, previous: Meal?, backed: Team) {
-  live room = stacks.room(now, previous)
+pub view Race(now: Instant, outline: Meal?, backed: Team) {
+  live room = stacks.room(now, outline)
 
   <section id="race" class="race panel" aria-label="The race">
     <header class="caption">
@@ -18,12 +18,12 @@ pub view Race(now: Instant, previous: Meal?, backed: Team) {
     </header>
     <ul class="lanes">
       for team in Team.all {
-        <Lane team={team} now={now} previous={previous} room={@room} is_backed={team == backed}/>
+        <Lane team={team} now={now} outline={outline} room={@room} is_backed={team == backed}/>
       }
     </ul>
     <p class="key">
       "One plate is 1% of the whale. "
-      if previous is none {
+      if outline is none {
         "Play it, then move a slider, and this attempt stays as an outline."
       } else {
         "Dashes show your last attempt at this time, and faint lines its finish."
@@ -32,7 +32,7 @@ pub view Race(now: Instant, previous: Meal?, backed: Team) {
   </section>
 }
 
-view Lane(team: Team, now: Instant, previous: Meal?, room: Int, is_backed: Bool) {
+view Lane(team: Team, now: Instant, outline: Meal?, room: Int, is_backed: Bool) {
   live score = now.ledger.score(team)
 
   <li class="lane team-{team.name}" class.backed={is_backed}>
@@ -40,8 +40,8 @@ view Lane(team: Team, now: Instant, previous: Meal?, room: Int, is_backed: Bool)
       <svg viewBox="-32 {-room} 64 {room}" preserveAspectRatio="none" aria-hidden="true">
         for height in 50..=room by 50 { <path class="rung" d="M-32 {-height}h64"/> }
         <Plates score={@score}/>
-        if previous is some(attempt) {
-          <Outline team={team} attempt={attempt} tick={now.tick}/>
+        if outline is some(dinner) {
+          <Outline team={team} dinner={dinner} tick={now.tick}/>
         }
       </svg>
       <div class="rider" style.bottom="{F64(@score) * 100.0 / F64(room)}%">
@@ -50,15 +50,15 @@ view Lane(team: Team, now: Instant, previous: Meal?, room: Int, is_backed: Bool)
       </div>
     </div>
     <b class="name">{team.nickname}</b>
-    if previous is some(attempt) {
-      <span class="change">{change(attempt.at(now.tick).ledger.score(team), @score)}</span>
+    if outline is some(dinner) {
+      <span class="change">{change(dinner.at(now.tick).ledger.score(team), @score)}</span>
     }
   </li>
 }
 
-view Outline(team: Team, attempt: Meal, tick: Tick) {
-  final_score = attempt.final_ledger().score(team)
-  score = attempt.at(tick).ledger.score(team)
+view Outline(team: Team, dinner: Meal, tick: Tick) {
+  final_score = dinner.final_ledger().score(team)
+  score = dinner.at(tick).ledger.score(team)
 
   <rect class="target" x="-31" y={-final_score} width="62" height={final_score} rx="3"/>
   <rect class="outline" x="-31" y={-score} width="62" height={score} rx="3"/>

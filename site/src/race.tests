@@ -34,7 +34,7 @@ fn heights(tab: BrowserTab, shape: Str) -> List<Int?> {
   Team.all.map(team => (try tab.attribute(css(".team-{team.name} {shape}"), "height")).to_int())
 }
 
-test "the previous attempt lingers as an outline, at the same instant and at its end" {
+test "the last attempt lingers as an outline, at the same instant and at its end" {
   tab = open_tab("/")
   drag_to(tab, :year_50)
   expect tab.count(css(".outline, .ring")) == 0

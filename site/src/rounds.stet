@@ -35,7 +35,7 @@ pub type Round {
   claim @tries.size <= 5
   claim @tick == 0 or is_tried(@special, @tries, @whale)
   claim every current: Whale {
-    if @played.previous(current) is some(outline) { is_tried(@special, @tries, outline) }
+    if @played.outline_for(current) is some(outline) { is_tried(@special, @tries, outline) }
   }
   // Nobody pays for the house whale, or for a whale twice, or is left with one that they can't
   // play.
@@ -69,7 +69,7 @@ pub fn Round.new(special: Special) -> Round {
 
 pub fn Round.bill(self) -> Int { @special.bill(@whale) }
 pub fn Round.tries_left(self) -> Int { tries_in_a_round - @tries.size }
-pub fn Round.outline(self) -> Whale? { @played.previous(@whale) }
+pub fn Round.outline(self) -> Whale? { @played.outline_for(@whale) }
 
 pub fn Round.shows_future(self) -> Bool {
   claim result == (@whale == @special.house or any spent in @tries { spent.whale == @whale })

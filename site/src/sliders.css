@@ -52,7 +52,7 @@ small { color: var(--faded-ink); font-size: 0.75rem }
   background: var(--knob);
 }
 
-/* This ring is where the thumb was in the previous attempt. */
+/* This ring is where the thumb would be for the outline. */
 .ring {
   position: absolute;
   top: 3px;

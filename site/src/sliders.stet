@@ -33,8 +33,8 @@ view Control(slider: Slider) {
         on.slide={game.apply(:adjust(slider, value))}
         on.let_go={game.apply(:let_go(value))}
       />
-      if game.previous_whale is some(previous) and previous.setting(slider) != @setting {
-        <Ring slider={slider} setting={previous.setting(slider)}/>
+      if game.outline is some(outline) and outline.setting(slider) != @setting {
+        <Ring slider={slider} setting={outline.setting(slider)}/>
       }
     </div>
     <small>{slider.low_word}</small>

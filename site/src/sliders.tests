@@ -5,7 +5,7 @@ import ./helpers {
 }
 import ./whale { Whale }
 
-test "pressing a ring takes its slider back to the previous attempt" with test_tabs {
+test "pressing a ring takes its slider back to the outline" with test_tabs {
   tab = open_tab("/")
   drag_to(tab, :year_1)
   tab.type("Oil in the bones", "15")

@@ -112,7 +112,7 @@ test "a finger can drag a phone's thin track by the years below it" {
   expect text_of(tab, ".clock") == "50 years"
 }
 
-test "scrolling from a slider keeps the whale, and the attempt to beat" {
+test "scrolling from a slider keeps the whale, and the outline" {
   set_time_limit(2m)
   tab = open_on(upright_phone)
   drag_to(tab, :year_50)
