@@ -1,3 +1,4 @@
+// The page, which lays out the other views and hands each of them the state that it shows.
 import ./advice { Advice }
 import ./bests
 import ./bill { Bill, Tries }
